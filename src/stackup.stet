@@ -1,0 +1,39 @@
+// A board's layers, and the quantities that describe them.
+
+pub type Thousandths = Decimal(3)
+
+// These ranges are far wider than any board's. They keep the formulas finite.
+pub type Micrometers = Thousandths where 0 < it <= 1_000_000
+pub type Ohms = Thousandths where 0 < it <= 10_000
+pub type Permittivity = Thousandths where 1 <= it <= 10_000
+
+// A trace's width, in whole micrometers.
+pub const max_width = 1_000_000
+pub type Width = Int where 1 <= it <= max_width
+
+pub data Signal { name: Text, region: Text, copper: Micrometers, target: Ohms }
+pub data Plane { name: Text, copper: Micrometers, split_in: List<Text> }
+pub data Dielectric { thickness: Micrometers, er: Permittivity }
+pub type Layer = signal(Signal) | plane(Plane) | dielectric(Dielectric)
+
+// The layers go from the top of the board to the bottom.
+pub data Stackup { minimum_width: Micrometers, layers: List<Layer> }
+
+pub fn Layer.thickness(self) -> Micrometers {
+  match self {
+    :signal(signal) => signal.copper
+    :plane(plane) => plane.copper
+    :dielectric(dielectric) => dielectric.thickness
+  }
+}
+
+// The fabricator's minimum may be a fraction, as 3.5 mil is 88.9 micrometers.
+pub fn Stackup.narrowest_width(self) -> Width {
+  claim (result - 1) * 1000 < @minimum_width.units <= result * 1000
+
+  @minimum_width.units.ceil_div(1000)
+}
+
+pub fn as_float(number: Thousandths) -> F64 { F64(number.units) / 1000.0 }
+
+pub fn as_text(number: Thousandths) -> Text { number.text().without_trailing_zeros() }

@@ -1,0 +1,157 @@
+// Reads a stackup file. README.md describes the format.
+import ./stackup { Dielectric, Layer, Micrometers, Ohms, Permittivity, Plane, Signal, Stackup }
+import ./stackup { Thousandths }
+
+pub data Invalid { line: Int, problem: Text }
+
+// The `end` line is what tells a whole file from one that an editor is still writing.
+pub fn parse(text: Str) -> Stackup {
+  var draft = Draft {}
+  lines = text.trim_prefix("\u{feff}").lines()
+  for index, line in lines {
+    draft.add_line(line) catch mistake {
+      fail Invalid { line: index + 1, problem: mistake.problem }
+    }
+  }
+
+  draft.finish() catch mistake {
+    fail Invalid { line: max(lines.size, 1), problem: mistake.problem }
+  }
+}
+
+data Mistake { problem: Text }
+
+type Draft {
+  minimum_width: Micrometers? = none,
+  regions: Set<Text> = Set(),
+  copper_names: Set<Text> = Set(),
+  layers: List<Layer> = [],
+  has_ended: Bool = false,
+}
+
+fn Draft.add_line(edit self, line: Str) {
+  (content, _) = line.cut('#')
+  words = content.words().list()
+  if words.is_empty() { return }
+  if @has_ended { fail Mistake { problem: "only comments may follow `end`" } }
+
+  match words {
+    ["fabricator", ..] => @set_fabricator(words[1..])
+    ["regions", _, ..] => for name in words[1..] { @regions.add(read_name(name)) }
+    ["signal", name, ..] => @add_copper(name, :signal(@read_signal(name, words[2..])))
+    ["plane", name, ..] => @add_copper(name, :plane(@read_plane(name, words[2..])))
+    ["dielectric", ..] => @layers.push(:dielectric(read_dielectric(words[1..])))
+    ["end"] => @has_ended = true
+    else => fail Mistake {
+      problem: "expected fabricator, regions NAME, signal NAME, plane NAME, dielectric or end",
+    }
+  }
+}
+
+fn Draft.finish(take self) -> Stackup {
+  if not @has_ended {
+    fail Mistake { problem: "there's no `end` line, so the file may be cut short" }
+  }
+
+  minimum_width = @minimum_width else fail Mistake { problem: "there's no `fabricator` line" }
+  Stackup { minimum_width, layers: @layers }
+}
+
+fn Draft.set_fabricator(edit self, words: [Str]) {
+  if @minimum_width is not none { fail Mistake { problem: "there are two `fabricator` lines" } }
+  @minimum_width = Fields.new(words, ["min_width_um"]).length("min_width_um")
+}
+
+fn Draft.add_copper(edit self, name: Str, take layer: Layer) {
+  if @copper_names.has(name) { fail Mistake { problem: "two layers are named {name}" } }
+  if @layers.last() is some(previous) and previous is not :dielectric(_) {
+    fail Mistake { problem: "{name} needs a dielectric between it and the copper above" }
+  }
+
+  @copper_names.add(name)
+  @layers.push(layer)
+}
+
+fn Draft.read_signal(self, name: Str, words: [Str]) -> Signal {
+  fields = Fields.new(words, ["copper_um", "target_ohm", "region"])
+  Signal {
+    name: read_name(name),
+    copper: fields.length("copper_um"),
+    target: Ohms.of(fields.number("target_ohm"))
+      else fail Mistake { problem: "target_ohm must be above 0 and at most 10000" },
+    region: @read_region(fields.text("region")),
+  }
+}
+
+fn Draft.read_plane(self, name: Str, words: [Str]) -> Plane {
+  fields = Fields.new(words, ["copper_um", "split"])
+  var split_in = List<Text>()
+  if fields.values.get("split") is some(regions) {
+    for region in regions.split(',') { split_in.push(@read_region(region)) }
+  }
+
+  Plane { name: read_name(name), copper: fields.length("copper_um"), split_in }
+}
+
+// Regions are declared because a misspelled one would make a split plane look unbroken.
+fn Draft.read_region(self, name: Str) -> Text {
+  if not @regions.has(name) {
+    fail Mistake { problem: "the region `{name}` isn't in a `regions` line above" }
+  }
+
+  name
+}
+
+fn read_dielectric(words: [Str]) -> Dielectric {
+  fields = Fields.new(words, ["thickness_um", "er"])
+  Dielectric {
+    thickness: fields.length("thickness_um"),
+    er: Permittivity.of(fields.number("er"))
+      else fail Mistake { problem: "er must be from 1 to 10000" },
+  }
+}
+
+// A name goes into the table as it is, so it mustn't need quotes, or run as a spreadsheet's
+// formula.
+fn read_name(word: Str) -> Text {
+  starts_well = word.get(0) is some(first) and first is not '+' | '-' | '@'
+  if not starts_well or word.chars.any(c => c is ',' | '"' | '=' or c.is_unsafe_to_print()) {
+    fail Mistake {
+      problem: "`{word}` isn't a name, which can't start with + - @ or hold = or a comma or a quote",
+    }
+  }
+
+  word
+}
+
+// The KEY=VALUE words of one line.
+type Fields { values: Map<Text, Text> }
+
+fn Fields.new(words: [Str], keys: [Str]) -> Fields {
+  var values = Map<Text, Text>()
+  for word in words {
+    (key, some(value)) = word.cut('=') else fail Mistake { problem: "`{word}` isn't KEY=VALUE" }
+    if not keys.has(key) {
+      fail Mistake { problem: "`{key}` isn't one of {keys.join(", ")}" }
+    }
+
+    if values.has(key) { fail Mistake { problem: "{key} is given twice" } }
+    values[key] = value
+  }
+
+  Fields { values }
+}
+
+fn Fields.text(self, key: Str) -> Text {
+  @values.get(key) else fail Mistake { problem: "{key} is missing" }
+}
+
+fn Fields.number(self, key: Str) -> Thousandths {
+  Thousandths.read(@text(key))
+    else fail Mistake { problem: "{key} must be a number with at most 3 decimal places" }
+}
+
+fn Fields.length(self, key: Str) -> Micrometers {
+  Micrometers.of(@number(key))
+    else fail Mistake { problem: "{key} must be above 0 and at most 1000000" }
+}

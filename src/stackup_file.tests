@@ -1,0 +1,75 @@
+const sample = """
+  # A two-layer board.
+  fabricator min_width_um=88.9
+  regions cpu rf
+
+  signal TOP copper_um=17.5 target_ohm=50 region=cpu  # The order of the fields is free.
+  dielectric er=4.2 thickness_um=100
+  plane GND copper_um=35 split=cpu,rf
+  end
+  """
+
+test "every kind of line is read" {
+  board = parse(sample)
+  expect board.minimum_width == 88.9 and board.narrowest_width() == 89
+  expect board.layers == [
+    Layer.signal(Signal { name: "TOP", region: "cpu", copper: 17.5, target: 50 }),
+    Layer.dielectric(Dielectric { thickness: 100, er: 4.2 }),
+    Layer.plane(Plane { name: "GND", copper: 35, split_in: ["cpu", "rf"] }),
+  ]
+}
+
+test "a Windows editor's line endings and byte-order mark make no difference" {
+  expect parse("\u{feff}" + sample.replace("\n", "\r\n")) == parse(sample)
+}
+
+test "a file that's cut short anywhere is refused" {
+  expect parse(sample[..each(0..sample.size)]) fails Invalid { .. }
+}
+
+// Returns the complaint about the sample, once `from` is replaced with `to`.
+fn complaint(from: Str, to: Str) -> Text {
+  _ = parse(sample.replace(from, to)) catch e { return "{e.line}: {e.problem}" }
+  "accepted"
+}
+
+test "a mistake in a line's fields is reported with its line" {
+  expect complaint("er=4.2", "") == "6: er is missing"
+  expect complaint("er=4.2", "er=4.2 er=3") == "6: er is given twice"
+  expect complaint("er=4.2", "er 4.2") == "6: `er` isn't KEY=VALUE"
+  expect complaint("split=", "splits=") == "7: `splits` isn't one of copper_um, split"
+}
+
+test "a number is checked against its range" {
+  expect complaint("4.2", each("", "4,2", "4.2001", "nan", "99999999999999999999"))
+    == "6: er must be a number with at most 3 decimal places"
+  expect complaint("4.2", "0.999") == "6: er must be from 1 to 10000"
+  expect complaint("=50", "=0") == "5: target_ohm must be above 0 and at most 10000"
+}
+
+test "a length has to be positive, and at most a meter" {
+  expect complaint("=100", each("=0", "=-1", "=1000000.001"))
+    == "6: thickness_um must be above 0 and at most 1000000"
+}
+
+test "a misspelled region is refused" {
+  expect complaint("region=cpu", "region=CPU")
+    == "5: the region `CPU` isn't in a `regions` line above"
+  expect complaint("cpu,rf", "cpu,fr") == "7: the region `fr` isn't in a `regions` line above"
+}
+
+test "a name that would break the table is refused" {
+  expect complaint("GND", each("a,b", "\"a", "=1", "+3V3", "-a", "@a", "a\u{1b}"))
+    .contains("isn't a name")
+  expect complaint("GND", "In1.Cu/µC+3V3") == "accepted"
+}
+
+test "a file that isn't one whole board is refused" {
+  expect complaint("GND", "TOP") == "7: two layers are named TOP"
+  expect complaint("dielectric", "#") == "7: GND needs a dielectric between it and the copper above"
+  expect complaint("fabricator", "#") == "8: there's no `fabricator` line"
+  expect complaint("# A two", "fabricator min_width_um=1 #")
+    == "2: there are two `fabricator` lines"
+  expect complaint("end", "end\nregions io") == "9: only comments may follow `end`"
+  expect complaint("plane", "plain").starts_with("7: expected fabricator")
+}
