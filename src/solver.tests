@@ -1,0 +1,76 @@
+import ./references { Side }
+import ./stackup { Micrometers, Permittivity }
+
+fn microstrip(height: Micrometers) -> CrossSection {
+  air = Side { plane: none, spacing: 0, er: 1 }
+  CrossSection.of(35, air, Side { plane: "GND", spacing: height, er: 4.4 })
+    else panic("it has a plane")
+}
+
+test "50 ohms on a 1.6 mm board takes the familiar 3 mm trace" {
+  expect solve(microstrip(1600), 50, 100) is :on_target(trace)
+    and 2950 <= trace.width <= 3050
+    and trace.ohms == 50
+}
+
+test "a width is held at the minimum, and shows the impedance that it gives there" {
+  expect solve(microstrip(100), 90, 150) is :at_minimum(trace)
+    and trace.width == 150
+    and 52 < trace.ohms < 54
+}
+
+test "a target that no width reaches has no width" {
+  expect solve(microstrip(1600), 0.1, 100) == :too_wide
+}
+
+test "four Newton steps from the minimum come within a micrometer" {
+  section = microstrip(each(100, 1600))
+  var width = 75.0
+  for _ in 0..4 { width = newton_step(section, 50.0, width) }
+  expect (width - F64(nearest_width(section, 50.0, 75))).abs() < 1.0
+}
+
+data Surroundings {
+  copper: Micrometers,
+  height: Micrometers,
+  er: Permittivity,
+  other: Micrometers,
+  other_er: Permittivity,
+  has_two_planes: Bool,
+}
+
+fn Surroundings.section(self) -> CrossSection {
+  above = Side { plane: if @has_two_planes { "PWR" } else { none }, spacing: @other, er: @other_er }
+  CrossSection.of(@copper, above, Side { plane: "GND", spacing: @height, er: @er })
+    else panic("it has a plane")
+}
+
+test "no neighboring width is nearer to the target" (
+  around: Surroundings,
+  target: Ohms,
+  narrowest: Width,
+) {
+  section = around.section()
+  trace = solve(section, target, narrowest).trace() else return
+  miss = (section.ohms(F64(trace.width)).v - as_float(target)).abs()
+  for other in max(trace.width - 1, narrowest)..=min(trace.width + 1, max_width) {
+    expect miss <= (section.ohms(F64(other)).v - as_float(target)).abs()
+  }
+}
+
+test "on ordinary boards, the width is the best of all that are allowed" {
+  section = Surroundings {
+    copper: each(12, 70),
+    height: each(60, 400),
+    er: 4.2,
+    other: each(25, 1200),
+    other_er: 3.5,
+    has_two_planes: each(false, true),
+  }.section()
+
+  target: Ohms = each(28, 50, 75)
+  best = List
+    .filled_by(3000, i => 75 + i)
+    .min_by(width => (section.ohms(F64(width)).v - as_float(target)).abs())
+  expect solve(section, target, 75).trace()?.width == best
+}
