@@ -1,0 +1,106 @@
+// The width table, a CSV file with a row for each signal layer. A row also holds all that its width
+// was solved from, so the table is the only state that the program keeps.
+import ./references { Side }
+import ./solver { Solution, Trace }
+import ./stackup { Micrometers, Ohms, Permittivity, Thousandths, Width, as_text }
+
+pub const header = "layer,width_um,impedance_ohm,status,target_ohm,copper_um,"
+  + "plane_above,spacing_above_um,er_above,plane_below,spacing_below_um,er_below"
+
+pub data Inputs { target: Ohms, copper: Micrometers, above: Side, below: Side }
+pub data Entry { layer: Text, inputs: Inputs, solution: Solution }
+
+// A row keeps the text that it was read from, so that it can be written back byte for byte.
+pub type Row { pub readonly line: Text, pub readonly entry: Entry }
+  claim parse_entry(@line) == @entry
+
+pub fn Row.new(entry: Entry) -> Row {
+  claim result.entry == entry
+
+  row = Row.parse(format_entry(entry)) else panic("a row can be read back")
+  if row.entry != entry { panic("a row reads back as it was written") }
+  row
+}
+
+pub fn Row.parse(line: Str) -> Row? { Row { line, entry: try parse_entry(line) } }
+
+pub data Table { rows: List<Row> = [], uses_crlf: Bool = false }
+
+// The file has someone else's data, which mustn't be overwritten.
+pub data NotAWidthTable {}
+
+// Also returns the numbers of the lines that aren't rows, such as the marks of a merge conflict.
+pub fn Table.parse(text: Str) -> (Table, List<Int>) {
+  lines = text.trim_prefix("\u{feff}").lines()
+  if lines.first() is some(first) and first != header { fail NotAWidthTable {} }
+
+  var rows = List<Row>(), unreadable = List<Int>()
+  for index, line in lines {
+    if index == 0 or line.is_blank() { continue }
+    if Row.parse(line) is some(row) { rows.push(row) } else { unreadable.push(index + 1) }
+  }
+
+  (Table { rows, uses_crlf: text.contains("\r\n") }, unreadable)
+}
+
+pub fn Table.text(self) -> Text {
+  ending = if @uses_crlf { "\r\n" } else { "\n" }
+  var text = "{header}{ending}"
+  for row in @rows { text.add("{row.line}{ending}") }
+  text
+}
+
+fn format_entry(entry: Entry) -> Text {
+  inputs = entry.inputs
+  "{entry.layer},{format_solution(entry.solution)},{as_text(inputs.target)},"
+    + "{as_text(inputs.copper)},{format_side(inputs.above)},{format_side(inputs.below)}"
+}
+
+fn format_solution(solution: Solution) -> Text {
+  match solution {
+    :on_target(trace) => "{trace.width},{as_text(trace.ohms)},ok"
+    :at_minimum(trace) => "{trace.width},{as_text(trace.ohms)},at_minimum"
+    :too_wide => ",,too_wide"
+    :no_reference => ",,no_reference"
+  }
+}
+
+fn format_side(side: Side) -> Text {
+  "{side.plane else ""},{as_text(side.spacing)},{as_text(side.er)}"
+}
+
+fn parse_entry(line: Str) -> Entry? {
+  cells = line.split(',').list()
+  if cells.size != 12 { return none }
+
+  inputs = Inputs {
+    target: try Ohms.of(try Thousandths.read(cells[4])),
+    copper: try Micrometers.of(try Thousandths.read(cells[5])),
+    above: try parse_side(cells[6], cells[7], cells[8]),
+    below: try parse_side(cells[9], cells[10], cells[11]),
+  }
+
+  Entry { layer: cells[0], inputs, solution: try parse_solution(cells[1], cells[2], cells[3]) }
+}
+
+fn parse_solution(width: Str, ohms: Str, status: Str) -> Solution? {
+  match (width, ohms, status) {
+    (_, _, "ok") => :on_target(try parse_trace(width, ohms))
+    (_, _, "at_minimum") => :at_minimum(try parse_trace(width, ohms))
+    ("", "", "too_wide") => :too_wide
+    ("", "", "no_reference") => :no_reference
+    else => none
+  }
+}
+
+fn parse_trace(width: Str, ohms: Str) -> Trace? {
+  Trace { width: try Width.of(try width.parse_digits(10)), ohms: try Thousandths.read(ohms) }
+}
+
+fn parse_side(plane: Str, spacing: Str, er: Str) -> Side? {
+  Side {
+    plane: if plane.is_empty() { none } else { plane },
+    spacing: try Thousandths.read(spacing),
+    er: try Permittivity.of(try Thousandths.read(er)),
+  }
+}

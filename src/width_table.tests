@@ -1,0 +1,40 @@
+const top = "TOP,172,50.04,ok,50,35,,0,1,GND,100,4.2"
+const inner = "IN1,,,no_reference,50,17.5,,300,4.2,,1100,4.4"
+
+test "a row is written with its inputs" {
+  inputs = Inputs {
+    target: 50,
+    copper: 35,
+    above: Side { plane: none, spacing: 0, er: 1 },
+    below: Side { plane: "GND", spacing: 100, er: 4.2 },
+  }
+
+  solution = Solution.on_target(Trace { width: 172, ohms: 50.04 })
+  expect Row.new(Entry { layer: "TOP", inputs, solution }).line == top
+}
+
+test "any numbers read back as they were written" (inputs: Inputs, solution: Solution) {
+  // A stackup's names have no commas, and generated ones may.
+  above = Side { ..inputs.above, plane: if inputs.above.plane is none { none } else { "PWR" } }
+  below = Side { ..inputs.below, plane: if inputs.below.plane is none { none } else { "GND" } }
+  entry = Entry { layer: "IN1", inputs: Inputs { ..inputs, above, below }, solution }
+  expect parse_entry(format_entry(entry)) == entry
+}
+
+test "a table is written back byte for byte, with its own spelling and line endings" {
+  ending = each("\n", "\r\n")
+  text = "{header}{ending}{top.replace("4.2", "4.200")}{ending}{inner}{ending}"
+  (table, unreadable) = Table.parse(text)
+  expect table.text() == text and unreadable.is_empty()
+}
+
+test "a line that isn't a row is left out and reported" {
+  damaged = each("<<<<<<< HEAD", top.replace("172", "172.5"), top.replace("172", ""), "{top},")
+  (table, unreadable) = Table.parse("{header}\n{damaged}\n\n{inner}")
+  expect table.text() == "{header}\n{inner}\n" and unreadable == [2]
+}
+
+test "an empty file is an empty table, and any other file is refused" {
+  expect Table.parse("").0.rows.is_empty()
+  expect Table.parse("net,width\nCLK,100\n") fails NotAWidthTable {}
+}
