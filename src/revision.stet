@@ -1,0 +1,132 @@
+// Decides which rows of a table still hold for a stackup, and solves the rest.
+import ./impedance { CrossSection }
+import ./references { Direction, Side }
+import ./solver { Solution }
+import ./stackup { Micrometers, Ohms, Signal, Stackup, Width }
+import ./width_table { Entry, Inputs, Row }
+
+// Why a layer was solved. A `side` is a change of plane, spacing or permittivity.
+pub type Cause =
+  | no_row
+  | side(direction: Direction, was: Side, now: Side)
+  | target(was: Ohms, now: Ohms)
+  | copper(was: Micrometers, now: Micrometers)
+  | minimum(old_width: Width)
+
+// The row for the signal layer at position `at`. It has no causes if it was kept.
+pub data Outcome { at: Size, signal: Signal, row: Row, causes: List<Cause> }
+
+// Returns an outcome for each signal layer, from the top down.
+pub fn revise(board: Stackup, previous: [Row]) -> List<Outcome> {
+  claim result.map(outcome => Int(outcome.at))
+    == range_list(0, board.layers.size).filter(at => board.layers[at] is :signal(_))
+  claim every outcome in result { follows_rules(outcome, board, previous) }
+
+  var outcomes = List<Outcome>()
+  for at, layer in board.layers {
+    if layer is :signal(signal) { outcomes.push(revise_layer(board, at, signal, previous)) }
+  }
+
+  outcomes
+}
+
+spec fn follows_rules(outcome: Outcome, board: Stackup, previous: [Row]) -> Bool {
+  outcome.at < board.layers.size
+    and board.layers[outcome.at] == :signal(outcome.signal)
+    and describes_layer(outcome.row.entry, board, outcome.at, outcome.signal)
+    and can_be_made(outcome.row.entry.solution, board)
+    and is_kept_or_explained(
+      outcome,
+      board,
+      previous.first_where(row => row.entry.layer == outcome.signal.name),
+    )
+}
+
+// No row is left over from a different geometry.
+spec fn describes_layer(entry: Entry, board: Stackup, at: Size, signal: Signal) -> Bool {
+  entry.layer == signal.name
+    and entry.inputs.target == signal.target
+    and entry.inputs.copper == signal.copper
+    and entry.inputs.above == references.side(board.layers, at, signal.region, :above)
+    and entry.inputs.below == references.side(board.layers, at, signal.region, :below)
+}
+
+// No width is below the fabricator's minimum.
+spec fn can_be_made(solution: Solution, board: Stackup) -> Bool {
+  match solution {
+    :on_target(trace) | :at_minimum(trace) => trace.width * 1000 >= board.minimum_width.units
+    :too_wide | :no_reference => true
+  }
+}
+
+// A row whose inputs are unchanged is kept byte for byte, unless it's narrower than the minimum, or
+// was held at a minimum that has since dropped. Any other row is solved afresh, and has a cause.
+spec fn is_kept_or_explained(outcome: Outcome, board: Stackup, previous: Row?) -> Bool {
+  if previous is some(row)
+      and row.entry.inputs == outcome.row.entry.inputs
+      and can_be_made(row.entry.solution, board)
+      and not (row.entry.solution is :at_minimum(trace)
+        and (trace.width - 1) * 1000 >= board.minimum_width.units) {
+    outcome.row.line == row.line and outcome.causes.is_empty()
+  } else {
+    not outcome.causes.is_empty()
+      and outcome.row
+        == solve_row(outcome.signal.name, outcome.row.entry.inputs, board.narrowest_width())
+  }
+}
+
+fn revise_layer(board: Stackup, at: Size, signal: Signal, previous: [Row]) -> Outcome {
+  require at < board.layers.size
+  proved require board.layers[at] == :signal(signal)
+  claim result.at == at and follows_rules(result, board, previous)
+
+  inputs = Inputs {
+    target: signal.target,
+    copper: signal.copper,
+    above: references.side(board.layers, at, signal.region, :above),
+    below: references.side(board.layers, at, signal.region, :below),
+  }
+
+  narrowest = board.narrowest_width()
+  row = previous.first_where(each_row => each_row.entry.layer == signal.name) else return Outcome {
+    at,
+    signal,
+    row: solve_row(signal.name, inputs, narrowest),
+    causes: [:no_row],
+  }
+
+  causes = causes_to_solve(row.entry, inputs, narrowest)
+  if causes.is_empty() { return Outcome { at, signal, row, causes } }
+  Outcome { at, signal, row: solve_row(signal.name, inputs, narrowest), causes }
+}
+
+fn causes_to_solve(entry: Entry, now: Inputs, narrowest: Width) -> List<Cause> {
+  // A side is named exactly when it changed.
+  claim result.has(:side(:above, entry.inputs.above, now.above))
+    == (entry.inputs.above != now.above)
+  claim result.has(:side(:below, entry.inputs.below, now.below))
+    == (entry.inputs.below != now.below)
+
+  was = entry.inputs
+  var causes = List<Cause>()
+  if was.above != now.above { causes.push(:side(:above, was.above, now.above)) }
+  if was.below != now.below { causes.push(:side(:below, was.below, now.below)) }
+  if was.target != now.target { causes.push(:target(was.target, now.target)) }
+  if was.copper != now.copper { causes.push(:copper(was.copper, now.copper)) }
+  match entry.solution {
+    :on_target(trace) => if trace.width < narrowest { causes.push(:minimum(trace.width)) }
+    :at_minimum(trace) => if trace.width != narrowest { causes.push(:minimum(trace.width)) }
+    :too_wide | :no_reference => {}
+  }
+
+  causes
+}
+
+fn solve_row(layer: Str, inputs: Inputs, narrowest: Width) -> Row {
+  solution: Solution = match CrossSection.of(inputs.copper, inputs.above, inputs.below) {
+    some(section) => solver.solve(section, inputs.target, narrowest)
+    none => :no_reference
+  }
+
+  Row.new(Entry { layer, inputs, solution })
+}

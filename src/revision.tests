@@ -1,0 +1,100 @@
+import ./samples { edited, five_layers }
+import ./stackup { Dielectric, Layer, Plane }
+import ./stackup_file
+
+fn fresh_rows(text: Str) -> List<Row> {
+  revise(stackup_file.parse(text), []).map(outcome => outcome.row)
+}
+
+// Returns the layers that are solved again when one stackup is saved over another.
+fn solved(before: Str, after: Str) -> Text {
+  revise(stackup_file.parse(after), fresh_rows(before))
+    .filter(outcome => not outcome.causes.is_empty())
+    .map(outcome => outcome.signal.name)
+    .join(" ")
+}
+
+fn solved_by(from: Str, to: Str) -> Text { solved(five_layers, edited(from, to)) }
+
+test "a dielectric's change reaches only the layer that it's under" {
+  expect solved_by("thickness_um=100", "thickness_um=110") == "TOP"
+  expect solved_by("thickness_um=300", "thickness_um=310") == "IN1"
+  expect solved_by("er=4.1", "er=3.7") == "BOTTOM"
+}
+
+test "a split reaches only the layers that are routed in its region" {
+  expect solved_by("GND", "GND split=cpu") == "TOP"
+  expect solved_by("GND", "GND split=rf") == "IN1"
+  expect solved_by("PWR", "PWR split=rf") == "IN1 BOTTOM"
+  expect solved_by("PWR", "PWR split=cpu") == ""
+}
+
+test "an edit that leaves the references and spacings alone solves nothing" {
+  expect solved_by("PWR copper_um=35", "PWR copper_um=70") == ""
+  expect solved_by("region=cpu", "region=rf") == ""
+  expect solved_by("thickness_um=300", "thickness_um=100 er=4.4\ndielectric thickness_um=200") == ""
+  expect solved_by("min_width_um=75", "min_width_um=100") == ""
+}
+
+test "a layer's own target or copper is a cause" {
+  expect solved_by("target_ohm=55", "target_ohm=60") == "BOTTOM"
+  expect solved_by("TOP copper_um=35", "TOP copper_um=18") == "TOP"
+}
+
+test "a new minimum reaches only the rows that it limits" {
+  coarse = edited("min_width_um=75", "min_width_um=199.5")
+  expect solved(five_layers, coarse) == "TOP IN1" and solved(coarse, five_layers) == "TOP IN1"
+  expect fresh_rows(coarse)[0].entry.solution is :at_minimum(trace) and trace.width == 200
+}
+
+test "a row that's kept isn't solved or spelled again" {
+  line = "TOP,0999,1.0,ok,50.00,35,,0,1,GND,100,4.20"
+  by_hand = Row.parse(line) else panic("that's a row")
+  expect revise(stackup_file.parse(edited("er=4.1", "er=3.7")), [by_hand])[0].row.line == line
+}
+
+test "a layer with no unbroken plane has no width" {
+  rows = fresh_rows(edited("plane GND", "plane GND split=rf").replace("PWR", "PWR split=rf"))
+  expect rows.map(row => row.entry.solution is :no_reference) == [false, true, true]
+}
+
+// There are few choices, so that two generated boards often share part of their geometry.
+type Choice = Int where 0 <= it <= 2
+data Copper { is_plane: Bool, region: Choice, weight: Choice, sheet: Choice }
+
+fn board_of(minimum: Choice, coppers: [Copper]) -> Stackup {
+  var layers = List<Layer>()
+  for index, copper in coppers {
+    name = "L{index}"
+    region = "R{copper.region}"
+    thickness = Micrometers.units(17_500 * (1 + copper.weight))
+    layers.push(
+      if copper.is_plane {
+        :plane(Plane { name, copper: thickness, split_in: [region] })
+      } else {
+        :signal(Signal { name, region, copper: thickness, target: 50 })
+      }
+    )
+
+    layers.push(:dielectric(Dielectric {
+      thickness: Micrometers.units(80_000 * (1 + copper.sheet)),
+      er: 4.2,
+    }))
+  }
+
+  Stackup { minimum_width: Micrometers.units(60_500 * (1 + minimum)), layers }
+}
+
+test "after any edits, the widths are those of a fresh start" (
+  start: List<Copper>,
+  edits: List<(u8, Copper, Choice)>,
+) {
+  var coppers = copy start, rows = List<Row>()
+  for (position, copper, minimum) in edits {
+    if position < coppers.size { coppers[position] = copper } else { coppers.push(copper) }
+    board = board_of(minimum, coppers)
+    rows = revise(board, rows).map(outcome => outcome.row)
+    expect rows.map(row => row.entry.solution.trace())
+      == revise(board, []).map(outcome => outcome.row.entry.solution.trace())
+  }
+}
