@@ -1,0 +1,121 @@
+// Finds the stackups in a design folder, and brings the table beside each one up to date. Files are
+// named by their path below the folder's top, and no link is followed.
+import io
+import logging
+import ./explanation
+import ./revision { Outcome }
+import ./stackup { Stackup, as_text }
+import ./stackup_file
+import ./width_table { Table }
+
+const stackup_suffix = ".stackup"
+pub const ignored_folder = ".git"
+
+// Hidden files are left out, since editors name their locks and drafts like .#board.stackup.
+pub fn is_stackup(path: Str) -> Bool {
+  path.ends_with(stackup_suffix) and not file_name(path).starts_with(".")
+}
+
+fn file_name(path: Str) -> Str { path.cut_last('/').1 else path }
+
+fn table_path(stackup_path: Str) -> Text { "{stackup_path.trim_suffix(stackup_suffix)}.widths.csv" }
+
+pub fn find_stackups(top: Path) -> List<Text> {
+  entries = io.Folder.open_to_read(top)
+    .walk(
+      enter: path => file_name(path) != ignored_folder,
+      on_failure: (path, e) => logging.warn("can't look in a folder", [
+        ("folder", "{path}"),
+        ("reason", "{e.reason}"),
+      ]),
+    )
+
+  entries
+    .filter(entry => entry.stat.kind != :folder and is_stackup(entry.name))
+    .map(entry => entry.name)
+}
+
+// Updates one stackup's table. Whatever goes wrong is logged, so that other boards aren't held up.
+pub fn refresh(top: Path, path: Str) {
+  with Log = logging.ExtraFields { fields: [("file", "{path}")] } {
+    update_table(io.Folder.open_to_edit(top), path) catch failure {
+      match failure {
+        stackup_file.Invalid(invalid) => logging.error(
+          "the stackup has a mistake, so its table wasn't updated",
+          [("line", "{invalid.line}"), ("problem", "{invalid.problem}")],
+        )
+        width_table.NotAWidthTable(_) => logging.error(
+          "another kind of file has the table's name, and was left alone",
+          [("table", "{table_path(path)}")],
+        )
+        io.Error(e) =>
+          logging.error("can't update the table", [("path", "{e.path}"), ("reason", "{e.reason}")])
+      }
+    }
+  }
+}
+
+fn update_table(folder: io.Folder, path: Str) {
+  // A table is only replaced once the stackup and the old table have both been understood.
+  claim before io.Folder.save(_, _, _, _, _) {
+    stackup_file.parse returned _ and Table.parse returned _
+  }
+
+  // Editors' temporary files are often gone by now. A removed stackup leaves its table behind.
+  source = folder.read_text(path) catch io.Error { reason: :missing, .. } { return }
+  board = stackup_file.parse(source)
+  old_text = folder.read_text(table_path(path)) catch io.Error { reason: :missing, .. } { "" }
+  (previous, unreadable_lines) = Table.parse(old_text)
+  outcomes = revision.revise(board, previous.rows)
+
+  // This comes before the save, so that no crash can leave a new width unexplained.
+  log_dropped_rows(previous, unreadable_lines, outcomes)
+  for outcome in outcomes { log_outcome(outcome, board) }
+
+  new_text =
+    Table { rows: outcomes.map(outcome => outcome.row), uses_crlf: previous.uses_crlf }.text()
+  if new_text != old_text { folder.save(table_path(path), new_text) }
+
+  kept = outcomes.count(outcome => outcome.causes.is_empty())
+  logging.info("the table is up to date", [
+    ("solved", "{outcomes.size - kept}"),
+    ("kept", "{kept}"),
+  ])
+}
+
+fn log_dropped_rows(previous: Table, unreadable_lines: [Int], outcomes: [Outcome]) {
+  for line in unreadable_lines {
+    logging.warn("dropping a line of the table that isn't a row", [("line", "{line}")])
+  }
+
+  var awaited = Set.of(outcomes.map(outcome => outcome.signal.name))
+  for row in previous.rows {
+    if not awaited.swap_remove(row.entry.layer) {
+      logging.info("dropping a row that no signal layer needs", [("layer", "{row.entry.layer}")])
+    }
+  }
+}
+
+// A layer that misses its target is reported at every save, even if its row was kept.
+fn log_outcome(outcome: Outcome, board: Stackup) {
+  solution = outcome.row.entry.solution
+  layer: (LogLine, LogLine) = ("layer", "{outcome.signal.name}")
+  if not outcome.causes.is_empty() {
+    width: LogLine = if solution.trace() is some(trace) { "{trace.width}" } else { "none" }
+    logging.info("solved", [
+      layer,
+      ("width_um", width),
+      ("because", "{explanation.explain(outcome, board)}"),
+    ])
+  }
+
+  match solution {
+    :on_target(_) => {}
+    :at_minimum(trace) => logging.warn("the target needs a trace below the fabricator's minimum", [
+      layer,
+      ("impedance_ohm", "{as_text(trace.ohms)}"),
+    ])
+    :too_wide => logging.warn("the target needs a trace over a meter wide", [layer])
+    :no_reference => logging.warn("there's no unbroken plane on either side", [layer])
+  }
+}

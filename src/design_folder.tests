@@ -1,0 +1,122 @@
+import system { FakeDisk, FakeLog }
+import ./samples { edited, five_layers }
+
+fn disk_with_board() -> FakeDisk {
+  var disk = FakeDisk.new()
+  disk.files["design/a.stackup"] = five_layers.bytes
+  disk
+}
+
+with Fs, Disk, FileInfo, FileControl = disk_with_board(), Log = FakeLog.new()
+
+fn table() -> Text { io.read_text("design/a.widths.csv") }
+
+// Saves the stackup and refreshes its table. The log then has only what that refresh wrote.
+fn save(stackup: Str) {
+  io.save("design/a.stackup", stackup)
+  Log.lines.clear()
+  refresh("design", "a.stackup")
+}
+
+fn logged(words: Str) -> Bool { Log.lines.any(line => line.contains(words)) }
+
+test "stackups are found at any depth, apart from hidden files and .git" {
+  for path in [
+    "x/y/b.stackup", ".old/c.stackup", "x/.#b.stackup", "x/.git/d.stackup", "a.stackup~",
+    "e.stackup/f",
+  ] {
+    Fs.files["design/{path}"] = []
+  }
+
+  expect find_stackups("design") == [".old/c.stackup", "a.stackup", "x/y/b.stackup"]
+}
+
+test "a first table has a row for each signal layer" {
+  save(five_layers)
+  expect table().lines() == [
+    width_table.header,
+    "TOP,173,49.93,ok,50,35,,0,1,GND,100,4.2",
+    "IN1,189,50.03,ok,50,18,GND,200,4.4,PWR,300,4.4",
+    "BOTTOM,229,55,ok,55,35,PWR,150,4.1,,0,1",
+  ]
+}
+
+test "an edit rewrites one row, and the log says why" {
+  save(five_layers)
+  before = table().lines().map(line => "{line}")
+  save(edited("thickness_um=100", "thickness_um=120"))
+  after = table()
+  expect after.lines()[1] != before[1] and after.lines()[2..].join("\n") == before[2..].join("\n")
+  expect Log.lines == [
+    `info: solved layer="TOP" width_um=211 because="spacing below to GND changed from 100 to 120 um" file="a.stackup"`,
+    `info: the table is up to date solved=1 kept=2 file="a.stackup"`,
+  ]
+}
+
+test "a table that's already right isn't written" {
+  save(five_layers)
+  Fs.free_bytes = 0
+  refresh("design", "a.stackup")
+  expect logged("solved=0 kept=3") and not logged("error")
+}
+
+test "a mistake in the stackup leaves the table alone" {
+  save(five_layers)
+  before = table()
+  save(edited("er=4.1", "er=four"))
+  expect table() == before and logged("line=10 problem=\"er must be a number")
+}
+
+test "someone else's file is never overwritten" {
+  io.save("design/a.widths.csv", "net,width\n")
+  save(five_layers)
+  expect table() == "net,width\n" and logged("another kind of file")
+}
+
+test "a damaged row is solved again, and a repeated one is dropped" {
+  save(five_layers)
+  before = table()
+  io.save("design/a.widths.csv", before.replace("TOP,", "TOP,x") + "{before.lines()[2]}\n")
+  save(five_layers)
+  expect table() == before
+    and logged("isn't a row")
+    and logged(`needs layer="IN1"`)
+    and logged("solved=1 kept=2")
+}
+
+test "a removed layer loses its row" {
+  save(five_layers)
+  save(edited("signal BOTTOM", "# "))
+  expect not table().contains("BOTTOM")
+    and logged("no signal layer needs")
+    and logged("solved=0 kept=2")
+}
+
+test "a layer that can't meet its target gets a warning at every save" {
+  (from, to, warning) = each(
+    ("min_width_um=75", "min_width_um=200", "below the fabricator's minimum"),
+    ("target_ohm=55", "target_ohm=0.001", "over a meter wide"),
+    ("plane", "# ", "no unbroken plane"),
+  )
+
+  save(edited(from, to))
+  expect logged(warning)
+  save(edited(from, to))
+  expect logged(warning) and logged("solved=0 kept=3")
+}
+
+test "a power cut during a save leaves the old table or the new one" {
+  save(edited("er=4.1", "er=3.7"))
+  newer = table()
+  save(five_layers)
+  older = table()
+  io.save("design/a.stackup", edited("er=4.1", "er=3.7"))
+
+  Disk.power_loss_after = each(0..10)
+  refresh("design", "a.stackup")
+  Disk.restart(each(0..10))
+  expect table() == older or table() == newer
+
+  refresh("design", "a.stackup")
+  expect table() == newer
+}
