@@ -2,6 +2,7 @@
 // named by their path below the folder's top, and no link is followed.
 import io
 import logging
+import system
 import ./explanation
 import ./revision { Outcome }
 import ./stackup { Stackup, as_text }
@@ -21,22 +22,25 @@ fn file_name(path: Str) -> Str { path.cut_last('/').1 else path }
 fn table_path(stackup_path: Str) -> Text { "{stackup_path.trim_suffix(stackup_suffix)}.widths.csv" }
 
 pub fn find_stackups(top: Path) -> List<Text> {
-  entries = io.Folder.open_to_read(top)
-    .walk(
-      enter: path => file_name(path) != ignored_folder,
-      on_failure: (path, e) => logging.warn("can't look in a folder", [
-        ("folder", "{path}"),
-        ("reason", "{e.reason}"),
-      ]),
-    )
+  entries = io.Folder.open_to_read(top).walk(
+    enter: path => file_name(path) != ignored_folder,
+    on_failure: (path, e) => log_unreadable(path, e.reason),
+  )
 
   entries
     .filter(entry => entry.stat.kind != :folder and is_stackup(entry.name))
     .map(entry => entry.name)
 }
 
+pub fn log_unreadable(folder: Str, reason: system.FsError) {
+  logging.warn("can't look in a folder", [("folder", "{folder}"), ("reason", "{reason}")])
+}
+
+// `try_again` means that the trouble, such as a full disk, may pass without another save.
+pub type Progress = finished | try_again
+
 // Updates one stackup's table. Whatever goes wrong is logged, so that other boards aren't held up.
-pub fn refresh(top: Path, path: Str) {
+pub fn refresh(top: Path, path: Str) -> Progress {
   with Log = logging.ExtraFields { fields: [("file", "{path}")] } {
     update_table(io.Folder.open_to_edit(top), path) catch failure {
       match failure {
@@ -48,11 +52,17 @@ pub fn refresh(top: Path, path: Str) {
           "another kind of file has the table's name, and was left alone",
           [("table", "{table_path(path)}")],
         )
-        io.Error(e) =>
+        io.Error(e) => {
           logging.error("can't update the table", [("path", "{e.path}"), ("reason", "{e.reason}")])
+          if e.reason is not :link | :not_file | :is_folder | :not_folder | :not_utf8 {
+            return :try_again
+          }
+        }
       }
     }
   }
+
+  :finished
 }
 
 fn update_table(folder: io.Folder, path: Str) {

@@ -15,7 +15,7 @@ fn table() -> Text { io.read_text("design/a.widths.csv") }
 fn save(stackup: Str) {
   io.save("design/a.stackup", stackup)
   Log.lines.clear()
-  refresh("design", "a.stackup")
+  _ = refresh("design", "a.stackup")
 }
 
 fn logged(words: Str) -> Bool { Log.lines.any(line => line.contains(words)) }
@@ -56,7 +56,7 @@ test "an edit rewrites one row, and the log says why" {
 test "a table that's already right isn't written" {
   save(five_layers)
   Fs.free_bytes = 0
-  refresh("design", "a.stackup")
+  _ = refresh("design", "a.stackup")
   expect logged("solved=0 kept=3") and not logged("error")
 }
 
@@ -113,10 +113,10 @@ test "a power cut during a save leaves the old table or the new one" {
   io.save("design/a.stackup", edited("er=4.1", "er=3.7"))
 
   Disk.power_loss_after = each(0..10)
-  refresh("design", "a.stackup")
+  _ = refresh("design", "a.stackup")
   Disk.restart(each(0..10))
   expect table() == older or table() == newer
 
-  refresh("design", "a.stackup")
+  _ = refresh("design", "a.stackup")
   expect table() == newer
 }

@@ -3,7 +3,7 @@
 // Keeps a table of trace widths beside each stackup file in a design folder.
 import cli
 import io
-import ./design_folder
+import ./watcher
 
 // Keeps NAME.widths.csv up to date beside each NAME.stackup in a folder and its subfolders.
 data Options {
@@ -14,8 +14,8 @@ Options is cli.Cli { folder as "FOLDER" }
 
 fn main() -> u8 {
   options = cli.read<Options>("stackup-watch") catch e { return cli.report(e) }
-  top = options.folder.path()
-  paths = design_folder.find_stackups(top) catch e { return io.report(1, "stackup-watch: {e}") }
-  for path in paths { design_folder.refresh(top, path) }
+
+  // A signal may end the program at any point, since a table is saved all at once or not at all.
+  watcher.run(options.folder.path()) catch e { return io.report(1, "stackup-watch: {e}") }
   0
 }

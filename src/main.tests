@@ -1,15 +1,92 @@
 // These tests run the real main on a simulated machine.
-import server/scenarios { CommandResult, read_file, run_command }
-import ./samples { five_layers }
+import server/scenarios {
+  CommandResult, HostProcess, read_file, run_command, start_command, wait, write_file,
+}
+import ./samples { edited, five_layers }
+
+const stackup = "design/a.stackup"
+const thicker = edited("thickness_um=100", "thickness_um=120")
 
 fn with_design(scene: fn()) {
-  scenarios.run(main, autostart: false, files: [("design/a.stackup", five_layers)], scene)
+  scenarios.run(main, autostart: false, files: [(stackup, five_layers)], scene)
 }
 
-test "a run writes the table" with scenarios {
+fn start_watcher() -> HostProcess {
+  process = start_command("design")
+  wait(1s)
+  process
+}
+
+fn save(path: Str, text: Str) {
+  write_file(path, text)
+  wait(1s)
+}
+
+fn table() -> Text { read_file("design/a.widths.csv") else "no table" }
+
+test "the table is written at the start, and one row is rewritten at a save" with scenarios {
   with_design(() => {
-    expect run_command("design").exit_code == 0
-    expect read_file("design/a.widths.csv") is some(table) and table.contains("\nTOP,173,")
+    process = start_watcher()
+    before = table()
+    save(stackup, thicker)
+    expect table() == before.replace(
+      "TOP,173,49.93,ok,50,35,,0,1,GND,100",
+      "TOP,211,49.98,ok,50,35,,0,1,GND,120",
+    )
+    expect process.stderr().contains("spacing below to GND changed from 100 to 120 um")
+    expect process.stderr().count("the table is up to date") == 2
+  })
+}
+
+test "an edit that was made while nothing watched is explained at the next start" with scenarios {
+  with_design(() => {
+    start_watcher().signal(:kill)
+    save(stackup, thicker)
+    log = start_watcher().stderr()
+    expect log.contains("spacing below to GND changed") and log.contains("solved=1 kept=2")
+  })
+}
+
+test "a mistake in one stackup holds up neither its mending nor another board" with scenarios {
+  with_design(() => {
+    _ = start_watcher()
+    before = table()
+    save(stackup, thicker.trim_suffix("end"))
+    save("design/new/rev b/b.stackup", five_layers)
+    expect table() == before and read_file("design/new/rev b/b.widths.csv") == before
+    save(stackup, thicker)
+    expect table().contains("TOP,211,")
+  })
+}
+
+test "a table catches up once a full disk has room, with no further save" with scenarios {
+  with_design(() => {
+    process = start_watcher()
+    before = table()
+    write_file(stackup, thicker)
+    scenarios.set_disk_fault(:full)
+    wait(20s)
+    expect table() == before and process.stderr().count("can't update the table") == 2
+    scenarios.set_disk_fault(:ok)
+    wait(20s)
+    expect table().contains("TOP,211,")
+  })
+}
+
+test "two watchers and a run of quick saves end with the last save's table" (pauses: List<u8>)
+    with scenarios {
+  set_time_limit(120s)
+  with_design(() => {
+    _ = start_watcher()
+    _ = start_watcher()
+    expected = table()
+    for index, pause in pauses {
+      write_file(stackup, edited("thickness_um=100", "thickness_um={101 + index}"))
+      wait(Duration.from_ms(pause))
+    }
+
+    save(stackup, five_layers)
+    expect table() == expected
   })
 }
 

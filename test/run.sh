@@ -1,15 +1,99 @@
 #!/bin/sh
-# Tests the built program, $PROGRAM, with real files. It runs in an empty folder.
+# Tests the built program, $PROGRAM, with real files and signals. It runs in an empty folder.
 set -eu
 
-mkdir design
-cat > design/a.stackup <<END
+# wait_for TEST...: waits up to 30 seconds for the test to pass.
+wait_for() {
+  for _ in $(seq 600); do
+    if "$@"; then return; fi
+    sleep 0.05
+  done
+  echo "still not true: $*"
+  cat log
+  exit 1
+}
+
+# board SPACING: prints a stackup.
+board() {
+  cat <<END
 fabricator min_width_um=75
 regions cpu
 signal TOP copper_um=35 target_ohm=50 region=cpu
-dielectric thickness_um=100 er=4.2
+dielectric thickness_um=$1 er=4.2
 plane GND copper_um=18
 end
 END
-"$PROGRAM" design
-grep -q '^TOP,173,' design/a.widths.csv
+}
+
+# expect_spacing NAME SPACING: waits until that board's table has the spacing.
+expect_spacing() { wait_for grep -qs ",GND,$2," "design/$1.widths.csv"; }
+
+start() {
+  "$PROGRAM" design 2> log &
+  watcher=$!
+  wait_for grep -q watching log
+}
+
+expect_exit() {
+  code=0
+  wait $watcher || code=$?
+  test $code = "$1"
+}
+
+mkdir design
+board 100 > design/a.stackup
+trap 'kill -KILL $watcher 2> /dev/null || true' EXIT
+start
+wait_for grep -qs '^TOP,173,' design/a.widths.csv
+
+# Editors save in place, by renaming a draft, or by linking one.
+board 110 > design/a.stackup
+expect_spacing a 110
+board 120 > design/.draft; mv design/.draft design/a.stackup
+expect_spacing a 120
+board 130 > draft; rm design/a.stackup; ln draft design/a.stackup
+expect_spacing a 130
+
+# A half-written file changes nothing until it's finished.
+exec 3> design/a.stackup
+board 140 | head -n 5 >&3
+wait_for grep -q 'cut short' log
+expect_spacing a 130
+echo end >&3; exec 3>&-
+expect_spacing a 140
+
+# A folder that's moved in is watched, and still is once it's renamed.
+mkdir -p outside/deep; board 150 > outside/deep/b.stackup; mv outside design/old
+expect_spacing old/deep/b 150
+mv design/old design/new; board 160 > design/new/deep/b.stackup
+expect_spacing new/deep/b 160
+
+# A name needn't be UTF-8.
+odd=$(printf 'caf\351')
+board 170 > "design/$odd.stackup"
+expect_spacing "$odd" 170
+
+# A pipe doesn't hang the watcher, and a link doesn't lead it out of the folder.
+mkfifo design/pipe.stackup
+: > victim; ln -s ../victim design/c.widths.csv; board 100 > design/c.stackup
+wait_for grep -q 'error.*pipe.stackup' log
+wait_for grep -q 'error.*c.widths.csv' log
+test ! -s victim
+
+# A save isn't missed when the kernel's queue of events overflows.
+queue_size=$(cat /proc/sys/fs/inotify/max_queued_events)
+if [ "$queue_size" -le 100000 ]; then
+  kill -STOP $watcher
+  (cd design && seq "$queue_size" | xargs touch)
+  board 180 > design/a.stackup
+  kill -CONT $watcher
+  expect_spacing a 180
+fi
+
+kill -TERM $watcher
+expect_exit 143
+
+start
+mv design elsewhere
+wait_for grep -q 'moved or removed' log
+expect_exit 1
