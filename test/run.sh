@@ -29,6 +29,7 @@ END
 expect_spacing() { wait_for grep -qs ",GND,$2," "design/$1.widths.csv"; }
 
 start() {
+  : > log
   "$PROGRAM" design 2> log &
   watcher=$!
   wait_for grep -q watching log
@@ -90,10 +91,33 @@ if [ "$queue_size" -le 100000 ]; then
   expect_spacing a 180
 fi
 
+# A board that's far larger than any real one still has just one row rewritten.
+{
+  printf 'fabricator min_width_um=75\nregions cpu\n'
+  for i in $(seq 10000); do
+    echo "signal S$i copper_um=18 target_ohm=50 region=cpu"
+    echo "dielectric thickness_um=200 er=4.2 # under S$i"
+    echo "plane P$i copper_um=18"
+    echo "dielectric thickness_um=200 er=4.2"
+  done
+  echo end
+} > design/large.stackup
+wait_for grep -q 'solved=10000 kept=0' log
+cp design/large.widths.csv before
+sed -i '/under S5000$/s/=200/=210/' design/large.stackup
+wait_for grep -q 'solved=1 kept=9999' log
+test "$(diff before design/large.widths.csv | grep '^>' | cut -d, -f1)" = '> S5000'
+
 kill -TERM $watcher
 expect_exit 143
 
 start
 mv design elsewhere
+wait_for grep -q 'moved or removed' log
+expect_exit 1
+
+mkdir design
+start
+rmdir design
 wait_for grep -q 'moved or removed' log
 expect_exit 1

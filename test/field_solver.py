@@ -1,0 +1,157 @@
+#!/usr/bin/env python3
+"""Checks the widths that the built program writes against a finite-difference field solver.
+
+The solver shares no formula with the program, and models each sheet of dielectric separately.
+"""
+import csv
+import math
+import os
+import subprocess
+
+TOLERANCE = 0.02
+
+# Each board has one trace: its target, its copper, what's below it and what's above it. A side
+# lists (thickness, er) sheets from the trace outward, and ends in PLANE if there's one there.
+PLANE = "plane"
+BOARDS = {
+    "bare": (50, 35, [(100, 4.2), PLANE], []),
+    "thick": (50, 35, [(1600, 4.4), PLANE], []),
+    "ptfe": (75, 18, [(508, 2.2), PLANE], []),
+    "masked": (50, 35, [(100, 4.1), PLANE], [(20, 3.5)]),
+    "two_sheets": (50, 35, [(100, 3.7), (300, 4.5), PLANE], [(20, 3.5)]),
+    "buried": (60, 18, [(200, 4.4), PLANE], [(100, 4.1), (20, 3.5)]),
+    "centered": (50, 18, [(200, 4.2), PLANE], [(200, 4.2), PLANE]),
+    "heavy": (40, 70, [(150, 4.2), PLANE], [(250, 4.2), PLANE]),
+    "hybrid": (50, 18, [(100, 3.0), PLANE], [(400, 4.5), PLANE]),
+    "far_plane": (50, 18, [(200, 4.4), PLANE], [(300, 4.2), (700, 4.4), PLANE]),
+    "wide": (25, 18, [(100, 4.2), PLANE], [(600, 4.2), PLANE]),
+}
+
+
+def stackup(target, copper, below, above):
+    def lines(side, plane_name):
+        return [
+            f"plane {plane_name} copper_um=18" if part == PLANE
+            else f"dielectric thickness_um={part[0]} er={part[1]}"
+            for part in side
+        ]
+
+    return "\n".join([
+        "fabricator min_width_um=50",
+        "regions all",
+        *reversed(lines(above, "UPPER")),
+        f"signal TRACE copper_um={copper} target_ohm={target} region=all",
+        *lines(below, "LOWER"),
+        "end",
+    ])
+
+
+def grid(marks, finest):
+    """Returns grid lines through the marks, which are closest together near each mark."""
+    points = [marks[0]]
+    for start, end in zip(marks, marks[1:]):
+        half = (end - start) / 2
+        offsets, step = [0.0], finest
+        while offsets[-1] < half:
+            offsets.append(offsets[-1] + step)
+            step *= 1.45
+        offsets = [offset * half / offsets[-1] for offset in offsets]
+        points += [start + offset for offset in offsets[1:]]
+        points += [end - offset for offset in reversed(offsets[:-1])]
+    return points
+
+
+def capacitance(xs, ys, er_at, fixed_volts):
+    """Solves Laplace's equation on the right half of the section, and returns C over epsilon 0."""
+    band = len(xs)
+    links = []
+    for j in range(len(ys) - 1):
+        er = er_at((ys[j] + ys[j + 1]) / 2)
+        for i in range(band - 1):
+            aspect = (ys[j + 1] - ys[j]) / (xs[i + 1] - xs[i])
+            node = j * band + i
+            links += [(a, a + 1, er * aspect / 2) for a in (node, node + band)]
+            links += [(a, a + band, er / aspect / 2) for a in (node, node + 1)]
+
+    # rows[n][d] is the symmetric matrix's entry at (n, n + d).
+    volts = [fixed_volts(x, y) for y in ys for x in xs]
+    rows = [[0.0] * (band + 1) for _ in volts]
+    sources = [0.0] * len(volts)
+    for a, b, weight in links:
+        for node, other in ((a, b), (b, a)):
+            if volts[node] is None:
+                rows[node][0] += weight
+                if volts[other] is not None:
+                    sources[node] += weight * volts[other]
+                elif other > node:
+                    rows[node][other - node] -= weight
+
+    free = [node for node, value in enumerate(volts) if value is None]
+    for node in free:
+        row = rows[node]
+        for d in range(1, band + 1):
+            if row[d]:
+                factor, later = row[d] / row[0], rows[node + d]
+                later[:band + 1 - d] = [a - factor * b for a, b in zip(later, row[d:])]
+                sources[node + d] -= factor * sources[node]
+    for node in reversed(free):
+        known = sum(a * b for a, b in zip(rows[node][1:], volts[node + 1:node + 1 + band]))
+        volts[node] = (sources[node] - known) / rows[node][0]
+
+    return 2 * sum(weight * (volts[a] - volts[b]) ** 2 for a, b, weight in links)
+
+
+def impedance(width, copper, below, above):
+    # From the lower plane upward. The trace is sunk in the sheet above it, or is in the air.
+    lower = below[-2::-1]
+    upper = [part for part in above if part != PLANE]
+    height = sum(thickness for thickness, _ in lower)
+    far = 15 * (height + width)
+    sheets = lower + [(copper, upper[0][1] if upper else 1)] + upper
+    if PLANE not in above:
+        sheets.append((far, 1))
+
+    marks = [0]
+    for thickness, _ in sheets:
+        marks.append(marks[-1] + thickness)
+    finest = min(width, copper) / 15
+    xs, ys = grid([0, width / 2, width / 2 + far], finest), grid(marks, finest)
+
+    def er_at(y):
+        return next(er for (_, er), top in zip(sheets, marks[1:]) if y < top)
+
+    def fixed_volts(x, y):
+        if x <= width / 2 and height <= y <= height + copper:
+            return 1.0
+        return 0.0 if y == 0 or (y == ys[-1] and PLANE in above) else None
+
+    loaded = capacitance(xs, ys, er_at, fixed_volts)
+    in_air = capacitance(xs, ys, lambda y: 1, fixed_volts)
+    return 376.730 / math.sqrt(loaded * in_air)
+
+
+def write_tables():
+    os.mkdir("design")
+    for name, board in BOARDS.items():
+        with open(f"design/{name}.stackup", "w") as file:
+            file.write(stackup(*board))
+
+    watcher = subprocess.Popen([os.environ["PROGRAM"], "design"], stderr=subprocess.PIPE, text=True)
+    try:
+        finished = 0
+        while finished < len(BOARDS):
+            line = watcher.stderr.readline()
+            assert line.startswith("info:"), line
+            finished += "the table is up to date" in line
+    finally:
+        watcher.kill()
+        watcher.wait()
+
+
+write_tables()
+for name, (target, *section) in BOARDS.items():
+    with open(f"design/{name}.widths.csv") as file:
+        [row] = csv.DictReader(file)
+    ohms = impedance(int(row["width_um"]), *section)
+    print(f"{name}: {row['width_um']} um gives {ohms:.2f} ohm, for a target of {target}")
+    assert abs(ohms / target - 1) <= TOLERANCE
