@@ -12,3 +12,18 @@
 4. Once I've saved a stackup, every signal layer has one row, and no row is left over from a different geometry.
 5. Whenever a layer is solved again, the log names what changed.
 6. A mistake in a stackup, a half-written file or a crash never damages the table.
+
+## Other rules
+- The spacing to a plane includes the copper of the signal layers and split planes on the way. A cover counts only its dielectric.
+- Several sheets on one side count as one, with their series permittivity rounded to three places. An edit that leaves that and the spacing the same keeps the row.
+- Layers and planes are known by name. A renamed layer gets a new row, and a renamed plane is a changed reference.
+- A name is one word, with no comma, `"`, `=` or `#`, and doesn't begin with `+`, `-` or `@`. Case matters, and no two copper layers share a name.
+- Lengths are above 0 and at most a meter, targets are above 0 and at most 10,000 ohms, and `er` is from 1 to 10,000. A fractional minimum is rounded up.
+- A layer whose status isn't `ok` gets a warning at every save.
+- A width that's edited by hand is kept like any other row's. To have a row solved again, delete it and save the stackup. Changing or removing a table does nothing until then.
+- A line of the table that isn't a row is dropped, and the log says so. Of two rows for one layer, the first counts. A table with CR LF line endings keeps them.
+- A file that has the table's name but not its header is never overwritten.
+- Removing or renaming a stackup leaves its old table where it is.
+- Files whose names begin with a dot, and everything in `.git`, are ignored. Symbolic links in the folder aren't followed, and a stackup or a table that is one is logged as an error.
+- A table is refreshed about 0.1 s after a save, and is only written if it differs. If the disk refuses, it's tried again every 15 s.
+- The program exits with 1 if the folder can't be watched, or is moved or removed, and with 2 for a wrong command line.
