@@ -49,6 +49,7 @@ Impedances come from Hammerstad and Jensen's microstrip formula and Wheeler's st
 That a new row's text reads back as its values is checked each time one is made.
 
 ## What's only tested
-- Reading the stackup, measuring spacings and permittivities, and splitting and joining the table's lines.
+- Reading the stackup, and measuring spacings and permittivities.
+- Getting the old rows out of the table's file, and the new ones into it.
 - The formulas, and finding the nearest width. On eleven varied boards, a field solver in test/ puts the written widths within 2% of their targets. Unusual shapes may be further off.
 - The log's words, noticing saves, two watchers at once, a full disk and a power cut.
