@@ -42,6 +42,26 @@ pub spec fn is_nearest_unbroken(
   }
 }
 
+// The layers on one side of `at`, as far as the reference or else the board's surface.
+pub spec fn on_the_way(layers: [Layer], at: Int, reference: Int?, direction: Direction) -> [Layer] {
+  range_list(0, layers.size)
+    .filter(other => lies(other, direction, at, reference))
+    .map(other => layers[other])
+}
+
+// These two are in thousandths of a micrometer.
+spec fn sheet_units(layer: Layer) -> Int {
+  if layer is :dielectric(sheet) { sheet.thickness.units } else { 0 }
+}
+
+spec fn copper_units(layer: Layer) -> Int {
+  match layer {
+    :signal(signal) => signal.copper.units
+    :plane(plane) => plane.copper.units
+    :dielectric(_) => 0
+  }
+}
+
 fn can_be_reference(layer: Layer, region: Str) -> Bool {
   layer is :plane(plane) and not plane.split_in.has(region)
 }
@@ -59,10 +79,40 @@ pub fn find_reference(layers: [Layer], at: Size, region: Str, direction: Directi
 
 // Returns the layers from `at` to its reference, or to the board's surface if it has none.
 fn layers_between(layers: [Layer], at: Size, reference: Size?, direction: Direction) -> [Layer] {
+  proved require at < layers.size
+  proved require if reference is some(position) {
+    position < layers.size and lies(position, direction, at, none)
+  }
+
+  claim result == on_the_way(layers, at, reference, direction)
+
+  proof way_is_a_slice(layers, at, reference, direction)
   match direction {
     :above => layers[(reference.map(position => position + 1) else 0)..at]
     :below => layers[at + 1..(reference else layers.size)]
   }
+}
+
+proof fn way_is_a_slice(layers: [Layer], at: Int, reference: Int?, direction: Direction) {
+  require 0 <= at < layers.size
+  require if reference is some(position) {
+    0 <= position < layers.size and lies(position, direction, at, none)
+  }
+
+  spec start = if direction is :above { (reference else -1) + 1 } else { at + 1 }
+  spec end = if direction is :above { at } else { reference else layers.size }
+  claim on_the_way(layers, at, reference, direction) == layers[start..end]
+
+  range_list_join(0, start, end)
+  range_list_join(0, end, layers.size)
+  prove range_list(0, start).filter(other => lies(other, direction, at, reference)).is_empty()
+  prove range_list(end, layers.size)
+    .filter(other => lies(other, direction, at, reference))
+    .is_empty()
+  prove range_list(start, end).filter(other => lies(other, direction, at, reference))
+    == range_list(start, end)
+  prove range_list(0, layers.size).filter(other => lies(other, direction, at, reference))
+    == range_list(start, end)
 }
 
 pub fn side(layers: [Layer], at: Size, region: Str, direction: Direction) -> Side {
@@ -80,6 +130,12 @@ pub fn side(layers: [Layer], at: Size, region: Str, direction: Direction) -> Sid
       layer is :plane(plane) and plane.name == name and not plane.split_in.has(region)
     }
   }
+
+  // The spacing is every sheet on the way, and the copper on the way too if it ends at a plane.
+  spec way = on_the_way(layers, at, find_reference(layers, at, region, direction), direction)
+  claim result.spacing.units
+    == way.sum(layer => sheet_units(layer))
+      + if result.plane is none { 0 } else { way.sum(layer => copper_units(layer)) }
 
   reference = find_reference(layers, at, region, direction)
   between = layers_between(layers, at, reference, direction)
@@ -111,6 +167,16 @@ fn effective_permittivity(layers: [Layer]) -> Permittivity {
 // Returns the names of the split planes that were passed over on one side, from the top down.
 pub fn passed_over(layers: [Layer], at: Size, region: Str, direction: Direction) -> List<Text> {
   require at < layers.size
+
+  // It names every plane on the way, and each of those is split in the region.
+  spec way = on_the_way(layers, at, find_reference(layers, at, region, direction), direction)
+  claim every layer in way {
+    if layer is :plane(plane) { result.has(plane.name) and plane.split_in.has(region) }
+  }
+
+  claim every name in result {
+    any layer in way { layer is :plane(plane) and plane.name == name }
+  }
 
   between = layers_between(layers, at, find_reference(layers, at, region, direction), direction)
   between.filter_map(layer => if layer is :plane(plane) { plane.name } else { none })
