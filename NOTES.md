@@ -15,7 +15,7 @@
 
 ## Other rules
 - The spacing to a plane includes the copper of the signal layers and split planes on the way. A cover counts only its dielectric.
-- Several sheets on one side count as one, with their series permittivity rounded to three places. An edit that leaves that and the spacing the same keeps the row.
+- Several sheets on one side count as one, with their series permittivity rounded to three places, and a tie rounded up. An edit that leaves that and the spacing the same keeps the row.
 - Layers and planes are known by name. A renamed layer gets a new row, and a renamed plane is a changed reference.
 - A name is one word, with no comma, `"`, `=` or `#`, and doesn't begin with `+`, `-` or `@`. Case matters, and no two copper layers share a name.
 - Lengths are above 0 and at most a meter, targets are above 0 and at most 10,000 ohms, and `er` is from 1 to 10,000. A fractional minimum is rounded up.

@@ -1,5 +1,6 @@
 // Chooses each signal layer's reference planes, and measures the dielectric around it.
-import ./stackup { Layer, Permittivity, Thousandths, as_float }
+import ./permittivity { is_series, sheet_units }
+import ./stackup { Layer, Permittivity, Thousandths }
 
 pub type Direction = above | below
 
@@ -49,11 +50,7 @@ pub spec fn on_the_way(layers: [Layer], at: Int, reference: Int?, direction: Dir
     .map(other => layers[other])
 }
 
-// These two are in thousandths of a micrometer.
-spec fn sheet_units(layer: Layer) -> Int {
-  if layer is :dielectric(sheet) { sheet.thickness.units } else { 0 }
-}
-
+// A layer's thickness of copper, in thousandths of a micrometer.
 spec fn copper_units(layer: Layer) -> Int {
   match layer {
     :signal(signal) => signal.copper.units
@@ -137,9 +134,12 @@ pub fn side(layers: [Layer], at: Size, region: Str, direction: Direction) -> Sid
     == way.sum(layer => sheet_units(layer))
       + if result.plane is none { 0 } else { way.sum(layer => copper_units(layer)) }
 
+  // The permittivity is that of the same sheets in series.
+  claim is_series(result.er, way)
+
   reference = find_reference(layers, at, region, direction)
   between = layers_between(layers, at, reference, direction)
-  er = effective_permittivity(between)
+  er = permittivity.in_series(between)
   position = reference else return Side { plane: none, spacing: dielectric_thickness(between), er }
   :plane(plane) = layers[position] else panic("a reference is a plane")
 
@@ -151,17 +151,24 @@ fn dielectric_thickness(layers: [Layer]) -> Thousandths {
   layers.sum(layer => if layer is :dielectric(sheet) { sheet.thickness } else { 0 })
 }
 
-// Stacked sheets act as capacitors in series. With no sheets, there's only air.
-fn effective_permittivity(layers: [Layer]) -> Permittivity {
-  thickness = dielectric_thickness(layers)
-  if thickness == 0 { return 1 }
+// A side depends on nothing but its plane's name and the layers on the way to it. So no edit to the
+// rest of the board changes it, even one that moves the trace up or down the list.
+pub proof fn rest_of_board_is_ignored(
+  was: [Layer],
+  was_at: Size,
+  was_region: Str,
+  now: [Layer],
+  now_at: Size,
+  now_region: Str,
+  direction: Direction,
+) {
+  require was_at < was.size, now_at < now.size
+  require on_the_way(was, was_at, find_reference(was, was_at, was_region, direction), direction)
+    == on_the_way(now, now_at, find_reference(now, now_at, now_region, direction), direction)
 
-  air_thickness = layers.sum(layer => {
-    if layer is :dielectric(sheet) { as_float(sheet.thickness) / as_float(sheet.er) } else { 0.0 }
-  })
-
-  Thousandths.from_float(as_float(thickness) / air_thickness, :half_even)
-    else panic("a mean lies among its values")
+  spec earlier = side(was, was_at, was_region, direction)
+  spec later = side(now, now_at, now_region, direction)
+  claim if earlier.plane == later.plane { earlier == later }
 }
 
 // Returns the names of the split planes that were passed over on one side, from the top down.

@@ -53,6 +53,6 @@ test "turning a board over swaps its sides" (layers: List<Layer>, region: Text) 
   for at in 0..layers.size {
     upward = side(layers, at, region, :above)
     downward = side(flipped, layers.size - 1 - at, region, :below)
-    expect upward.plane == downward.plane and upward.spacing == downward.spacing
+    expect upward == downward
   }
 }

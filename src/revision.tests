@@ -36,6 +36,21 @@ test "an edit that leaves the references and spacings alone solves nothing" {
   expect solved_by("min_width_um=75", "min_width_um=100") == ""
 }
 
+test "sheets that are listed another way solve nothing, even if their er is a tie to round" {
+  // 400 / (200/3.3 + 200/4.7) = 3.8775
+  sheet = "thickness_um=100 er=4.2"
+  before = edited(sheet, "thickness_um=200 er=3.3\ndielectric thickness_um=200 er=4.7")
+  after = edited(
+    sheet,
+    each(
+      "thickness_um=200 er=4.7\ndielectric thickness_um=200 er=3.3",
+      "thickness_um=200 er=3.3\ndielectric thickness_um=100 er=4.7\ndielectric thickness_um=100 er=4.7",
+    ),
+  )
+
+  expect solved(before, after) == "" and fresh_rows(after)[0].entry.inputs.below.er == 3.878
+}
+
 test "a layer's own target or copper is a cause" {
   expect solved_by("target_ohm=55", "target_ohm=60") == "BOTTOM"
   expect solved_by("TOP copper_um=35", "TOP copper_um=18") == "TOP"
