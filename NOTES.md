@@ -4,14 +4,16 @@
 1. **What if a layer's own target impedance or copper thickness changes?** Read strictly, SPEC.md keeps its row, since its references and spacings are the same. But the table would then give a width for a trace that's no longer on the board, and it could go to the fabricator. So that layer is solved again, and the log says why.
 2. **What if the fabricator's minimum changes?** Keeping a row and keeping to the minimum can't both hold once the minimum rises past the row's width. The minimum wins, and that row is solved again. So is a row that was held at the old minimum, when a lower one lets it get nearer to its target. Every other row is kept.
 3. **Is the dielectric on a side with no reference one of a layer's "spacings"?** It's taken to be. Solder mask or laminate over a trace lowers its impedance by up to a fifth, so a change to that cover solves the layer again.
+4. **What if a row's status contradicts its own planes?** A hand edit or a merge can leave `no_reference` beside a plane, or a width where there's no plane. Keeping that would make the log's warnings false, so such a line counts as damaged and not as a row, and its layer is solved again. So you can't type in a width for a layer that has no plane.
 
 ## Rules that must always hold
 1. A layer's reference on each side is the nearest plane there that isn't split in the layer's region, or none if there's no such plane.
-2. If my edit leaves a layer's references and dielectrics alone, its row stays the same, byte for byte. Questions 1 and 2 are the only exceptions.
+2. If my edit leaves a layer's references and dielectrics alone, its row stays the same, byte for byte. Questions 1, 2 and 4 are the only exceptions.
 3. Every width in the table is a whole number of micrometers, and none is below the fabricator's minimum.
 4. Once I've saved a stackup, every signal layer has one row, and no row is left over from a different geometry.
 5. Whenever a layer is solved again, the log names what changed.
 6. A mistake in a stackup, a half-written file or a crash never damages the table.
+7. A row says `no_reference` exactly when its layer has no unbroken plane on either side.
 
 ## Other rules
 - The spacing to a plane includes the copper of the signal layers and split planes on the way. A cover counts only its dielectric.
@@ -20,7 +22,7 @@
 - A name is one word, with no comma, `"`, `=` or `#`, and doesn't begin with `+`, `-` or `@`. Case matters, and no two copper layers share a name.
 - Lengths are above 0 and at most a meter, targets are above 0 and at most 10,000 ohms, and `er` is from 1 to 10,000. A fractional minimum is rounded up.
 - A layer whose status isn't `ok` gets a warning at every save.
-- A width that's edited by hand is kept like any other row's. To have a row solved again, delete it and save the stackup. Changing or removing a table does nothing until then.
+- A width, an impedance or a status that's edited by hand is believed, and kept like any other row's, so an `at_minimum` row is only kept while its width is the minimum. To have a row solved again, delete it and save the stackup. Changing or removing a table does nothing until then.
 - A line of the table that isn't a row is dropped, and the log says so. Of two rows for one layer, the first counts. A table with CR LF line endings keeps them.
 - A file that has the table's name but not its header is never overwritten.
 - Removing or renaming a stackup leaves its old table where it is.

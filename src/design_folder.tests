@@ -84,6 +84,22 @@ test "a damaged row is solved again, and a repeated one is dropped" {
     and logged("solved=1 kept=2")
 }
 
+test "a row that denies its own plane is solved again, with no false warning" {
+  save(five_layers)
+  before = table()
+  io.save("design/a.widths.csv", before.replace("TOP,173,49.93,ok", "TOP,,,no_reference"))
+  save(five_layers)
+  expect table() == before and logged("isn't a row line=2") and not logged("no unbroken plane")
+}
+
+test "a width that's typed in for a layer with no plane doesn't hide the warning" {
+  save(edited("plane", "# "))
+  before = table()
+  io.save("design/a.widths.csv", before.replace(",,,no_reference", ",150,50,ok"))
+  save(edited("plane", "# "))
+  expect table() == before and logged("no unbroken plane")
+}
+
 test "a removed layer loses its row" {
   save(five_layers)
   save(edited("signal BOTTOM", "# "))

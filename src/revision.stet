@@ -3,7 +3,7 @@ import ./impedance { CrossSection }
 import ./references { Direction, Side }
 import ./solver { Solution }
 import ./stackup { Micrometers, Ohms, Signal, Stackup, Width }
-import ./width_table { Entry, Inputs, Row }
+import ./width_table { Entry, Inputs, Row, status_fits_planes }
 
 // Why a layer was solved. A `side` is a change of plane, spacing or permittivity.
 pub type Cause =
@@ -34,6 +34,7 @@ spec fn follows_rules(outcome: Outcome, board: Stackup, previous: [Row]) -> Bool
   outcome.at < board.layers.size
     and board.layers[outcome.at] == :signal(outcome.signal)
     and describes_layer(outcome.row.entry, board, outcome.at, outcome.signal)
+    and status_fits_planes(outcome.row.entry)
     and can_be_made(outcome.row.entry.solution, board)
     and is_kept_or_explained(
       outcome,

@@ -10,11 +10,19 @@ pub const header = "layer,width_um,impedance_ohm,status,target_ohm,copper_um,"
 pub data Inputs { target: Ohms, copper: Micrometers, above: Side, below: Side }
 pub data Entry { layer: Text, inputs: Inputs, solution: Solution }
 
+// Whether the status is `no_reference` exactly when neither side has a plane.
+pub spec fn status_fits_planes(entry: Entry) -> Bool {
+  (entry.solution is :no_reference)
+    == (entry.inputs.above.plane is none and entry.inputs.below.plane is none)
+}
+
 // A row keeps the text that it was read from, so that it can be written back byte for byte.
 pub type Row { pub readonly line: Text, pub readonly entry: Entry }
   claim parse_entry(@line) == @entry
+  claim status_fits_planes(@entry)
 
 pub fn Row.new(entry: Entry) -> Row {
+  proved require status_fits_planes(entry)
   claim result.entry == entry
 
   row = Row.parse(format_entry(entry)) else panic("a row can be read back")
@@ -69,7 +77,39 @@ fn format_side(side: Side) -> Text {
   "{side.plane else ""},{as_text(side.spacing)},{as_text(side.er)}"
 }
 
+// Whether each cell says what the entry does, in the header's order.
+spec fn spells_entry(cells: [Str], entry: Entry) -> Bool {
+  cells.size == 12
+    and cells[0] == entry.layer
+    and spells_solution(cells[1], cells[2], cells[3], entry.solution)
+    and spells_number(cells[4], entry.inputs.target)
+    and spells_number(cells[5], entry.inputs.copper)
+    and spells_side(cells[6], cells[7], cells[8], entry.inputs.above)
+    and spells_side(cells[9], cells[10], cells[11], entry.inputs.below)
+}
+
+// A width is nothing but digits, so it's a whole number.
+spec fn spells_solution(width: Str, ohms: Str, status: Str, solution: Solution) -> Bool {
+  match solution {
+    :on_target(trace) | :at_minimum(trace) => width.parse_digits(10) == trace.width
+      and spells_number(ohms, trace.ohms)
+      and status == if solution is :on_target(_) { "ok" } else { "at_minimum" }
+    :too_wide => width == "" and ohms == "" and status == "too_wide"
+    :no_reference => width == "" and ohms == "" and status == "no_reference"
+  }
+}
+
+spec fn spells_side(plane: Str, spacing: Str, er: Str, side: Side) -> Bool {
+  (if side.plane is some(name) { plane == name and plane != "" } else { plane == "" })
+    and spells_number(spacing, side.spacing)
+    and spells_number(er, side.er)
+}
+
+spec fn spells_number(cell: Str, number: Thousandths) -> Bool { Thousandths.read(cell) == number }
+
 fn parse_entry(line: Str) -> Entry? {
+  claim if result is some(entry) { spells_entry(line.split(',').list(), entry) }
+
   cells = line.split(',').list()
   if cells.size != 12 { return none }
 
@@ -80,7 +120,12 @@ fn parse_entry(line: Str) -> Entry? {
     below: try parse_side(cells[9], cells[10], cells[11]),
   }
 
-  Entry { layer: cells[0], inputs, solution: try parse_solution(cells[1], cells[2], cells[3]) }
+  // A line that contradicts itself would hide a missing plane, or report one that's there as
+  // missing.
+  solution = try parse_solution(cells[1], cells[2], cells[3])
+  has_plane = inputs.above.plane is not none or inputs.below.plane is not none
+  if has_plane == (solution is :no_reference) { return none }
+  Entry { layer: cells[0], inputs, solution }
 }
 
 fn parse_solution(width: Str, ohms: Str, status: Str) -> Solution? {

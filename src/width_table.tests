@@ -13,12 +13,16 @@ test "a row is written with its inputs" {
   expect Row.new(Entry { layer: "TOP", inputs, solution }).line == top
 }
 
-test "any numbers read back as they were written" (inputs: Inputs, solution: Solution) {
+test "any numbers read back as they were written, if the status fits the planes" (
+  inputs: Inputs,
+  solution: Solution,
+) {
   // A stackup's names have no commas, and generated ones may.
   above = Side { ..inputs.above, plane: if inputs.above.plane is none { none } else { "PWR" } }
   below = Side { ..inputs.below, plane: if inputs.below.plane is none { none } else { "GND" } }
   entry = Entry { layer: "IN1", inputs: Inputs { ..inputs, above, below }, solution }
-  expect parse_entry(format_entry(entry)) == entry
+  fits = (solution == :no_reference) == (above.plane is none and below.plane is none)
+  expect parse_entry(format_entry(entry)) == if fits { some(entry) } else { none }
 }
 
 test "a table is written back byte for byte, with its own spelling and line endings" {
@@ -32,6 +36,19 @@ test "a line that isn't a row is left out and reported" {
   damaged = each("<<<<<<< HEAD", top.replace("172", "172.5"), top.replace("172", ""), "{top},")
   (table, unreadable) = Table.parse("{header}\n{damaged}\n\n{inner}")
   expect table.text() == "{header}\n{inner}\n" and unreadable == [2]
+}
+
+test "a line whose status contradicts its planes, or is unknown, isn't a row" {
+  expect Row.parse(
+    each(
+      "TOP,,,no_reference,50,35,,20,3.5,GND1,100,4.1",
+      "TOP,,,no_reference,50,35,GND1,100,4.1,,20,3.5",
+      inner.replace(",,,no_reference", ",150,50,ok"),
+      inner.replace(",,,no_reference", ",75,40,at_minimum"),
+      inner.replace("no_reference", "too_wide"),
+      top.replace("ok", "fine"),
+    )
+  ) is none
 }
 
 test "an empty file is an empty table, and any other file is refused" {
