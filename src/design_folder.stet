@@ -82,8 +82,7 @@ fn update_table(folder: io.Folder, path: Str) {
   log_dropped_rows(previous, unreadable_lines, outcomes)
   for outcome in outcomes { log_outcome(outcome, board) }
 
-  new_text =
-    Table { rows: outcomes.map(outcome => outcome.row), uses_crlf: previous.uses_crlf }.text()
+  new_text = Table { ..previous, rows: outcomes.map(outcome => outcome.row) }.text()
   if new_text != old_text { folder.save(table_path(path), new_text) }
 
   kept = outcomes.count(outcome => outcome.causes.is_empty())

@@ -60,6 +60,22 @@ test "a table that's already right isn't written" {
   expect logged("solved=0 kept=3") and not logged("error")
 }
 
+test "each kept row keeps its own line ending, and a solved one takes the header's" {
+  save(five_layers)
+  (first, second, third, fourth) =
+    (each("\n", "\r\n"), each("\n", "\r\n"), each("\n", "\r\n"), each("\n", "\r\n", ""))
+  fresh = table()
+  lines = fresh.lines()
+  kept = "{lines[2]}{third}{lines[3]}{fourth}"
+  mixed = "{lines[0]}{first}{lines[1]}{second}{kept}"
+  io.save("design/a.widths.csv", mixed)
+  save(five_layers)
+  expect table() == mixed
+
+  save(edited("thickness_um=100", "thickness_um=120"))
+  expect table() == "{lines[0]}{first}TOP,211,49.98,ok,50,35,,0,1,GND,120,4.2{first}{kept}"
+}
+
 test "a mistake in the stackup leaves the table alone" {
   save(five_layers)
   before = table()

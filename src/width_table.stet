@@ -3,6 +3,7 @@
 import ./references { Side }
 import ./solver { Solution, Trace }
 import ./stackup { Micrometers, Ohms, Permittivity, Thousandths, Width, as_text }
+import ./text_lines { is_one_line, lines_of, without_ending }
 
 pub const header = "layer,width_um,impedance_ohm,status,target_ohm,copper_um,"
   + "plane_above,spacing_above_um,er_above,plane_below,spacing_below_um,er_below"
@@ -16,9 +17,10 @@ pub spec fn status_fits_planes(entry: Entry) -> Bool {
     == (entry.inputs.above.plane is none and entry.inputs.below.plane is none)
 }
 
-// A row keeps the text that it was read from, so that it can be written back byte for byte.
+// A row keeps the text that it was read from, so that it can be written back byte for byte. That
+// includes its line ending, if it had one. A new row has none.
 pub type Row { pub readonly line: Text, pub readonly entry: Entry }
-  claim parse_entry(@line) == @entry
+  claim is_one_line(@line) and parse_entry(without_ending(@line)) == @entry
   claim status_fits_planes(@entry)
 
 pub fn Row.new(entry: Entry) -> Row {
@@ -30,31 +32,107 @@ pub fn Row.new(entry: Entry) -> Row {
   row
 }
 
-pub fn Row.parse(line: Str) -> Row? { Row { line, entry: try parse_entry(line) } }
+pub fn Row.parse(line: Str) -> Row? {
+  claim if result is some(row) { row.line == line }
 
-pub data Table { rows: List<Row> = [], uses_crlf: Bool = false }
+  content = without_ending(line)
+  if content.has('\n') { return none }
+  Row { line, entry: try parse_entry(content) }
+}
+
+const byte_order_mark = "\u{feff}"
+
+// The Bools record how the file was laid out. `uses_crlf` goes by the header's line.
+pub data Table {
+  rows: List<Row> = [],
+  has_byte_order_mark: Bool = false,
+  uses_crlf: Bool = false,
+  lacks_last_ending: Bool = false,
+}
 
 // The file has someone else's data, which mustn't be overwritten.
 pub data NotAWidthTable {}
 
 // Also returns the numbers of the lines that aren't rows, such as the marks of a merge conflict.
 pub fn Table.parse(text: Str) -> (Table, List<Int>) {
-  lines = text.trim_prefix("\u{feff}").lines()
-  if lines.first() is some(first) and first != header { fail NotAWidthTable {} }
+  spec file = lines_after_mark(text)
+  claim fails == (file.size > 0 and without_ending(file[0]) != header)
 
-  var rows = List<Row>(), unreadable = List<Int>()
-  for index, line in lines {
-    if index == 0 or line.is_blank() { continue }
-    if Row.parse(line) is some(row) { rows.push(row) } else { unreadable.push(index + 1) }
+  // The rows are all the lines after the header that can be read as rows, in order.
+  claim if succeeds {
+    result.0.rows == file[min(file.size, 1)..].filter_map(line => Row.parse(line))
   }
 
-  (Table { rows, uses_crlf: text.contains("\r\n") }, unreadable)
+  lines = lines_after_mark(text)
+  first = lines.first() else return (Table {}, [])
+  if without_ending(first) != header { fail NotAWidthTable {} }
+
+  var rows = List<Row>(), unreadable = List<Int>()
+  for index, line in lines[1..] {
+    if Row.parse(line) is some(row) {
+      rows.push(row)
+    } else if not line.is_blank() {
+      unreadable.push(index + 2)
+    }
+  }
+
+  table = Table {
+    has_byte_order_mark: text.starts_with(byte_order_mark),
+    uses_crlf: first.ends_with("\r\n"),
+    lacks_last_ending: rows.last() is some(row) and not row.line.ends_with("\n"),
+    rows,
+  }
+
+  (table, unreadable)
+}
+
+pub fn lines_after_mark(text: Str) -> List<Str> {
+  claim result
+    == lines_of(if text.starts_with(byte_order_mark) { text.bytes[3..] } else { text.bytes })
+
+  text_lines.split(text.trim_prefix(byte_order_mark))
+}
+
+// Whether the file's lines are the header and then each row's own text. A row that has no ending
+// is given the header's, unless it's the last line of a file that had none there.
+pub spec fn is_written_as(table: Table, text: [u8]) -> Bool {
+  lines = lines_of(text)
+  ending = if table.uses_crlf { "\r\n" } else { "\n" }
+  lines.size == table.rows.size + 1
+    and lines[0] == (if table.has_byte_order_mark { byte_order_mark } else { "" }) + header + ending
+    and every at, row in table.rows {
+      if row.line.ends_with("\n") or (table.lacks_last_ending and at == table.rows.size - 1) {
+        lines[at + 1] == row.line
+      } else {
+        lines[at + 1] == row.line + ending
+      }
+    }
 }
 
 pub fn Table.text(self) -> Text {
+  claim is_written_as(self, result)
+
   ending = if @uses_crlf { "\r\n" } else { "\n" }
-  var text = "{header}{ending}"
-  for row in @rows { text.add("{row.line}{ending}") }
+  var text = "{if @has_byte_order_mark { byte_order_mark } else { "" }}{header}{ending}"
+  spec first = text
+  proof text_lines.one_more_line([], text)
+  for at, row in @rows {
+    invariant at == @rows.size or text.ends_with("\n")
+    invariant lines_of(text).size == at + 1 and lines_of(text)[0] == first
+    invariant every done, earlier in @rows[..at] {
+      if earlier.line.ends_with("\n") or (@lacks_last_ending and done == @rows.size - 1) {
+        lines_of(text)[done + 1] == earlier.line
+      } else {
+        lines_of(text)[done + 1] == earlier.line + ending
+      }
+    }
+
+    is_finished = row.line.ends_with("\n") or (@lacks_last_ending and at == @rows.size - 1)
+    line = if is_finished { row.line } else { row.line + ending }
+    proof text_lines.one_more_line(text, line)
+    text.add(line)
+  }
+
   text
 }
 

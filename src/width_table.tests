@@ -26,15 +26,24 @@ test "any numbers read back as they were written, if the status fits the planes"
 }
 
 test "a table is written back byte for byte, with its own spelling and line endings" {
-  ending = each("\n", "\r\n")
-  text = "{header}{ending}{top.replace("4.2", "4.200")}{ending}{inner}{ending}"
+  text = each("", byte_order_mark)
+    + "{header}{each("\n", "\r\n")}"
+    + "{top.replace("4.2", "4.200")}{each("\n", "\r\n")}"
+    + "{inner}{each("\n", "\r\n", "")}"
   (table, unreadable) = Table.parse(text)
   expect table.text() == text and unreadable.is_empty()
 }
 
+test "a last row that had no ending gets the header's, once another row follows it" {
+  ending = each("\n", "\r\n")
+  (table, _) = Table.parse("{header}{ending}{top}")
+  added = Row.parse(inner) else panic("that's a row")
+  expect Table { ..table, rows: table.rows + [added] }.text() == [header, top, inner].join(ending)
+}
+
 test "a line that isn't a row is left out and reported" {
   damaged = each("<<<<<<< HEAD", top.replace("172", "172.5"), top.replace("172", ""), "{top},")
-  (table, unreadable) = Table.parse("{header}\n{damaged}\n\n{inner}")
+  (table, unreadable) = Table.parse("{header}\n{damaged}\n\n{inner}\n")
   expect table.text() == "{header}\n{inner}\n" and unreadable == [2]
 }
 
