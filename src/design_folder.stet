@@ -7,6 +7,7 @@ import ./explanation
 import ./revision { Outcome }
 import ./stackup { Stackup, as_text }
 import ./stackup_file
+import ./table_update
 import ./width_table { Table }
 
 const stackup_suffix = ".stackup"
@@ -71,25 +72,55 @@ fn update_table(folder: io.Folder, path: Str) {
     stackup_file.parse returned _ and Table.parse returned _
   }
 
+  // All that it changes is this stackup's table, by one save that a crash can't leave half done.
+  claim never uses files except [files.read, io.Folder.save]
+  claim io.Folder.save.calls.size <= 1
+  claim before io.Folder.save(_, name, text, _, is_durable) {
+    name == table_path(path)
+      and is_durable
+      and any table_update.plan(_, _) returned update { text == update.text }
+  }
+
+  // The new table is worked out from what the two files hold.
+  claim before table_update.plan(board, old_text) {
+    (any stackup_file.parse(source) returned parsed { parsed == board and was_read(path, source) })
+      and (was_read(table_path(path), old_text)
+        or (old_text == "" and was_missing(table_path(path))))
+  }
+
+  // Unless the stackup is gone or there's a failure, the new table is saved or was there already.
+  claim if succeeds {
+    was_missing(path) or any table_update.plan(_, old_text) returned update {
+      update.text == old_text or io.Folder.save returned _
+    }
+  }
+
   // Editors' temporary files are often gone by now. A removed stackup leaves its table behind.
   source = folder.read_text(path) catch io.Error { reason: :missing, .. } { return }
   board = stackup_file.parse(source)
   old_text = folder.read_text(table_path(path)) catch io.Error { reason: :missing, .. } { "" }
-  (previous, unreadable_lines) = Table.parse(old_text)
-  outcomes = revision.revise(board, previous.rows)
+  update = table_update.plan(board, old_text)
+  outcomes = update.outcomes
 
   // This comes before the save, so that no crash can leave a new width unexplained.
-  log_dropped_rows(previous, unreadable_lines, outcomes)
+  log_dropped_rows(update.previous, update.unreadable_lines, outcomes)
   for outcome in outcomes { log_outcome(outcome, board) }
 
-  new_text = Table { ..previous, rows: outcomes.map(outcome => outcome.row) }.text()
-  if new_text != old_text { folder.save(table_path(path), new_text) }
+  if update.text != old_text { folder.save(table_path(path), update.text) }
 
   kept = outcomes.count(outcome => outcome.causes.is_empty())
   logging.info("the table is up to date", [
     ("solved", "{outcomes.size - kept}"),
     ("kept", "{kept}"),
   ])
+}
+
+spec fn was_read(path: Str, text: Str) -> Bool {
+  any io.Folder.read_text(_, name, _) returned contents { name == path and contents == text }
+}
+
+spec fn was_missing(path: Str) -> Bool {
+  any io.Folder.read_text(_, name, _) failed io.Error(e) { name == path and e.reason is :missing }
 }
 
 fn log_dropped_rows(previous: Table, unreadable_lines: [Int], outcomes: [Outcome]) {

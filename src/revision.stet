@@ -30,7 +30,7 @@ pub fn revise(board: Stackup, previous: [Row]) -> List<Outcome> {
   outcomes
 }
 
-spec fn follows_rules(outcome: Outcome, board: Stackup, previous: [Row]) -> Bool {
+pub spec fn follows_rules(outcome: Outcome, board: Stackup, previous: [Row]) -> Bool {
   outcome.at < board.layers.size
     and board.layers[outcome.at] == :signal(outcome.signal)
     and describes_layer(outcome.row.entry, board, outcome.at, outcome.signal)
@@ -68,7 +68,7 @@ spec fn is_kept_or_explained(outcome: Outcome, board: Stackup, previous: Row?) -
       and can_be_made(row.entry.solution, board)
       and not (row.entry.solution is :at_minimum(trace)
         and (trace.width - 1) * 1000 >= board.minimum_width.units) {
-    outcome.row.line == row.line and outcome.causes.is_empty()
+    outcome.row == row and outcome.causes.is_empty()
   } else {
     not outcome.causes.is_empty()
       and outcome.row

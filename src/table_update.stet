@@ -1,0 +1,53 @@
+// Goes from the text of the old table to the text of the new one.
+import ./revision { Outcome, follows_rules }
+import ./stackup { Stackup }
+import ./text_lines { lines_of }
+import ./width_table { Table, is_written_as, lines_after_mark }
+
+pub data Update {
+  previous: Table,
+  unreadable_lines: List<Int>,
+  outcomes: List<Outcome>,
+  text: Text,
+}
+
+pub fn plan(board: Stackup, old_text: Str) -> Update {
+  // The rules are applied to the rows that the old file has, for each signal layer in order.
+  claim if succeeds {
+    result.previous == Table.parse(old_text).0
+      and result.outcomes.map(outcome => Int(outcome.at))
+        == range_list(0, board.layers.size).filter(at => board.layers[at] is :signal(_))
+      and every outcome in result.outcomes { follows_rules(outcome, board, result.previous.rows) }
+  }
+
+  // The new file is the header and those layers' rows, and nothing else.
+  claim if succeeds {
+    is_written_as(
+      Table { ..result.previous, rows: result.outcomes.map(outcome => outcome.row) },
+      result.text,
+    )
+  }
+
+  // A layer that isn't solved has the very line that it had in the old file, ending and all. Only
+  // a line that had no ending can gain one.
+  claim if succeeds {
+    every at, outcome in result.outcomes {
+      if outcome.causes.is_empty() {
+        lines_after_mark(old_text).has(outcome.row.line)
+          and is_unchanged(lines_of(result.text)[at + 1], outcome.row.line)
+      }
+    }
+  }
+
+  // It only refuses a file that isn't a table.
+  claim fails == (Table.parse(old_text) fails _)
+
+  (previous, unreadable_lines) = Table.parse(old_text)
+  outcomes = revision.revise(board, previous.rows)
+  text = Table { ..previous, rows: outcomes.map(outcome => outcome.row) }.text()
+  Update { previous, unreadable_lines, outcomes, text }
+}
+
+spec fn is_unchanged(now: [u8], was: [u8]) -> Bool {
+  now == was or (not was.ends_with("\n") and (now == was + "\n" or now == was + "\r\n"))
+}
