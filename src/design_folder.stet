@@ -88,6 +88,13 @@ fn update_table(folder: io.Folder, path: Str) {
         or (old_text == "" and was_missing(table_path(path))))
   }
 
+  // Every layer has been logged by then, so that no crash can leave a new width unexplained.
+  claim before io.Folder.save(_, _, _, _, _) {
+    any table_update.plan(board, _) returned update {
+      every outcome in update.outcomes { log_outcome(outcome, board) returned _ }
+    }
+  }
+
   // Unless the stackup is gone or there's a failure, the new table is saved or was there already.
   claim if succeeds {
     was_missing(path) or any table_update.plan(_, old_text) returned update {
@@ -102,9 +109,12 @@ fn update_table(folder: io.Folder, path: Str) {
   update = table_update.plan(board, old_text)
   outcomes = update.outcomes
 
-  // This comes before the save, so that no crash can leave a new width unexplained.
   log_dropped_rows(update.previous, update.unreadable_lines, outcomes)
-  for outcome in outcomes { log_outcome(outcome, board) }
+  for at, outcome in outcomes {
+    invariant every done in outcomes[..at] { log_outcome(done, board) returned _ }
+
+    log_outcome(outcome, board)
+  }
 
   if update.text != old_text { folder.save(table_path(path), update.text) }
 
@@ -138,16 +148,15 @@ fn log_dropped_rows(previous: Table, unreadable_lines: [Int], outcomes: [Outcome
 
 // A layer that misses its target is reported at every save, even if its row was kept.
 fn log_outcome(outcome: Outcome, board: Stackup) {
+  // A layer is logged as solved exactly when it was, and with its own explanation.
+  claim log_solved.calls.size == if outcome.causes.is_empty() { 0 } else { 1 }
+  claim before log_solved(logged, because) {
+    logged == outcome and because == explanation.explain(outcome, board)
+  }
+
   solution = outcome.row.entry.solution
   layer: (LogLine, LogLine) = ("layer", "{outcome.signal.name}")
-  if not outcome.causes.is_empty() {
-    width: LogLine = if solution.trace() is some(trace) { "{trace.width}" } else { "none" }
-    logging.info("solved", [
-      layer,
-      ("width_um", width),
-      ("because", "{explanation.explain(outcome, board)}"),
-    ])
-  }
+  if not outcome.causes.is_empty() { log_solved(outcome, explanation.explain(outcome, board)) }
 
   match solution {
     :on_target(_) => {}
@@ -158,4 +167,14 @@ fn log_outcome(outcome: Outcome, board: Stackup) {
     :too_wide => logging.warn("the target needs a trace over a meter wide", [layer])
     :no_reference => logging.warn("there's no unbroken plane on either side", [layer])
   }
+}
+
+fn log_solved(outcome: Outcome, because: Str) {
+  trace = outcome.row.entry.solution.trace()
+  width: LogLine = if trace is some(found) { "{found.width}" } else { "none" }
+  logging.info("solved", [
+    ("layer", "{outcome.signal.name}"),
+    ("width_um", width),
+    ("because", "{because}"),
+  ])
 }

@@ -1,5 +1,5 @@
 // Words the causes of a recomputation for the log.
-import ./references { Direction, Side }
+import ./references { Direction }
 import ./revision { Cause, Outcome }
 import ./stackup { Stackup, as_text }
 
@@ -11,39 +11,30 @@ fn describe(cause: Cause, outcome: Outcome, board: Stackup) -> Text {
   inputs = outcome.row.entry.inputs
   match cause {
     :no_row => {
-      above = plane_name(inputs.above) + split_note(:above, outcome, board)
-      below = plane_name(inputs.below) + split_note(:below, outcome, board)
+      above = plane_name(inputs.above.plane) + split_note(:above, outcome, board)
+      below = plane_name(inputs.below.plane) + split_note(:below, outcome, board)
       "no earlier row; plane above is {above}; plane below is {below}"
     }
-    :side(direction, was, now) =>
-      describe_side(direction, was, now, split_note(direction, outcome, board))
+    :plane(direction, was, now) =>
+      "plane {direction.name} changed from {plane_name(was)} to {plane_name(now)}"
+        + split_note(direction, outcome, board)
+    :spacing(direction, was, now) =>
+      "spacing {place(direction, outcome)} changed from {as_text(was)} to {as_text(now)} um"
+    :er(direction, was, now) =>
+      "er {place(direction, outcome)} changed from {as_text(was)} to {as_text(now)}"
     :target(was, now) => "target changed from {as_text(was)} to {as_text(now)} ohm"
     :copper(was, now) => "copper changed from {as_text(was)} to {as_text(now)} um"
     :minimum(old_width) => "fabricator's minimum is now {as_text(board.minimum_width)} um, and the width was {old_width} um"
   }
 }
 
-fn describe_side(direction: Direction, was: Side, now: Side, split_note: Str) -> Text {
-  var changes = List<Text>()
-  if was.plane != now.plane {
-    changes.push(
-      "plane {direction.name} changed from {plane_name(was)} to {plane_name(now)}{split_note}"
-    )
-  }
-
-  place = "{direction.name} to {now.plane else "the surface"}"
-  if was.spacing != now.spacing {
-    changes.push("spacing {place} changed from {as_text(was.spacing)} to {as_text(now.spacing)} um")
-  }
-
-  if was.er != now.er {
-    changes.push("er {place} changed from {as_text(was.er)} to {as_text(now.er)}")
-  }
-
-  changes.join("; ")
+fn place(direction: Direction, outcome: Outcome) -> Text {
+  inputs = outcome.row.entry.inputs
+  plane = if direction is :above { inputs.above.plane } else { inputs.below.plane }
+  "{direction.name} to {plane else "the surface"}"
 }
 
-fn plane_name(side: Side) -> Text { side.plane else "none" }
+fn plane_name(plane: Text?) -> Text { plane else "none" }
 
 fn split_note(direction: Direction, outcome: Outcome, board: Stackup) -> Text {
   region = outcome.signal.region

@@ -45,6 +45,7 @@ test "the other causes are named too" {
   expect why_after("TOP", "L1") == "no earlier row; plane above is none; plane below is GND"
 }
 
-test "any change to a side has words" (direction: Direction, was: Side, now: Side) {
-  expect describe_side(direction, was, now, "").is_empty() == (was == now)
+test "every cause has words" (cause: Cause) {
+  board = stackup_file.parse(five_layers)
+  expect not describe(cause, revision.revise(board, [])[0], board).is_empty()
 }

@@ -2,13 +2,15 @@
 import ./impedance { CrossSection }
 import ./references { Direction, Side }
 import ./solver { Solution }
-import ./stackup { Micrometers, Ohms, Signal, Stackup, Width }
+import ./stackup { Micrometers, Ohms, Permittivity, Signal, Stackup, Thousandths, Width }
 import ./width_table { Entry, Inputs, Row, status_fits_planes }
 
-// Why a layer was solved. A `side` is a change of plane, spacing or permittivity.
+// Why a layer was solved.
 pub type Cause =
   | no_row
-  | side(direction: Direction, was: Side, now: Side)
+  | plane(direction: Direction, was: Text?, now: Text?)
+  | spacing(direction: Direction, was: Thousandths, now: Thousandths)
+  | er(direction: Direction, was: Permittivity, now: Permittivity)
   | target(was: Ohms, now: Ohms)
   | copper(was: Micrometers, now: Micrometers)
   | minimum(old_width: Width)
@@ -31,16 +33,18 @@ pub fn revise(board: Stackup, previous: [Row]) -> List<Outcome> {
 }
 
 pub spec fn follows_rules(outcome: Outcome, board: Stackup, previous: [Row]) -> Bool {
+  old_row = previous.first_where(row => row.entry.layer == outcome.signal.name)
   outcome.at < board.layers.size
     and board.layers[outcome.at] == :signal(outcome.signal)
     and describes_layer(outcome.row.entry, board, outcome.at, outcome.signal)
     and status_fits_planes(outcome.row.entry)
     and can_be_made(outcome.row.entry.solution, board)
-    and is_kept_or_explained(
-      outcome,
-      board,
-      previous.first_where(row => row.entry.layer == outcome.signal.name),
-    )
+    and is_kept_or_explained(outcome, board, old_row)
+    and if old_row is some(row) {
+      are_the_changes(outcome.causes, row.entry, outcome.row.entry.inputs, board.narrowest_width())
+    } else {
+      outcome.causes == [:no_row]
+    }
 }
 
 // No row is left over from a different geometry.
@@ -76,6 +80,43 @@ spec fn is_kept_or_explained(outcome: Outcome, board: Stackup, previous: Row?) -
   }
 }
 
+// The causes are each thing that changed, with its old and new values, and nothing that didn't.
+spec fn are_the_changes(causes: [Cause], entry: Entry, now: Inputs, narrowest: Width) -> Bool {
+  opaque
+
+  every cause: Cause {
+    causes.has(cause) == has_happened(cause, entry, now, narrowest)
+  }
+}
+
+spec fn has_happened(cause: Cause, entry: Entry, inputs: Inputs, narrowest: Width) -> Bool {
+  match cause {
+    :no_row => false
+    :plane(direction, was, now) => was != now
+      and was == side_of(entry.inputs, direction).plane
+      and now == side_of(inputs, direction).plane
+    :spacing(direction, was, now) => was != now
+      and was == side_of(entry.inputs, direction).spacing
+      and now == side_of(inputs, direction).spacing
+    :er(direction, was, now) => was != now
+      and was == side_of(entry.inputs, direction).er
+      and now == side_of(inputs, direction).er
+    :target(was, now) => was != now and was == entry.inputs.target and now == inputs.target
+    :copper(was, now) => was != now and was == entry.inputs.copper and now == inputs.copper
+    :minimum(width) => (entry.solution is :on_target(free)
+        and free.width == width
+        and width < narrowest)
+      or (entry.solution is :at_minimum(held) and held.width == width and width != narrowest)
+  }
+}
+
+spec fn side_of(inputs: Inputs, direction: Direction) -> Side {
+  match direction {
+    :above => inputs.above
+    :below => inputs.below
+  }
+}
+
 fn revise_layer(board: Stackup, at: Size, signal: Signal, previous: [Row]) -> Outcome {
   require at < board.layers.size
   proved require board.layers[at] == :signal(signal)
@@ -102,16 +143,11 @@ fn revise_layer(board: Stackup, at: Size, signal: Signal, previous: [Row]) -> Ou
 }
 
 fn causes_to_solve(entry: Entry, now: Inputs, narrowest: Width) -> List<Cause> {
-  // A side is named exactly when it changed.
-  claim result.has(:side(:above, entry.inputs.above, now.above))
-    == (entry.inputs.above != now.above)
-  claim result.has(:side(:below, entry.inputs.below, now.below))
-    == (entry.inputs.below != now.below)
+  claim are_the_changes(result, entry, now, narrowest)
 
   was = entry.inputs
-  var causes = List<Cause>()
-  if was.above != now.above { causes.push(:side(:above, was.above, now.above)) }
-  if was.below != now.below { causes.push(:side(:below, was.below, now.below)) }
+  var causes =
+    side_changes(:above, was.above, now.above) + side_changes(:below, was.below, now.below)
   if was.target != now.target { causes.push(:target(was.target, now.target)) }
   if was.copper != now.copper { causes.push(:copper(was.copper, now.copper)) }
   match entry.solution {
@@ -120,6 +156,16 @@ fn causes_to_solve(entry: Entry, now: Inputs, narrowest: Width) -> List<Cause> {
     :too_wide | :no_reference => {}
   }
 
+  causes
+}
+
+fn side_changes(direction: Direction, was: Side, now: Side) -> List<Cause> {
+  claim result.is_empty() == (was == now)
+
+  var causes = List<Cause>()
+  if was.plane != now.plane { causes.push(:plane(direction, was.plane, now.plane)) }
+  if was.spacing != now.spacing { causes.push(:spacing(direction, was.spacing, now.spacing)) }
+  if was.er != now.er { causes.push(:er(direction, was.er, now.er)) }
   causes
 }
 
