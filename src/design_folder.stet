@@ -2,7 +2,7 @@
 // named by their path below the folder's top, and no link is followed.
 import io
 import logging
-import system
+import system { LogField, LogRecord }
 import ./explanation
 import ./revision { Outcome }
 import ./stackup { Stackup, as_text }
@@ -169,12 +169,20 @@ fn log_outcome(outcome: Outcome, board: Stackup) {
   }
 }
 
+// `logging.info` would cut a field at 1,000 bytes, and lose the causes after that.
 fn log_solved(outcome: Outcome, because: Str) {
+  claim any Log.record(record) returned _ {
+    record.field("layer") == :text(outcome.signal.name)
+      and record.field("because") == :text(because)
+  }
+
   trace = outcome.row.entry.solution.trace()
   width: LogLine = if trace is some(found) { "{found.width}" } else { "none" }
-  logging.info("solved", [
-    ("layer", "{outcome.signal.name}"),
-    ("width_um", width),
-    ("because", "{because}"),
-  ])
+  fields = [
+    LogField.text("layer", outcome.signal.name),
+    LogField.line("width_um", width),
+    LogField.text("because", because),
+  ]
+
+  Log.record(LogRecord("solved", :info, fields, :event, max_text_bytes: system.no_limit))
 }

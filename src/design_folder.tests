@@ -53,6 +53,13 @@ test "an edit rewrites one row, and the log says why" {
   ]
 }
 
+test "a long explanation is logged to its end" {
+  save(five_layers)
+  name = "G".repeat(2000)
+  save(edited("GND", name).replace("TOP copper_um=35", "TOP copper_um=18"))
+  expect logged("plane below changed from GND to {name}; copper changed from 35 to 18 um")
+}
+
 test "a table that's already right isn't written" {
   save(five_layers)
   Fs.free_bytes = 0

@@ -63,6 +63,10 @@ expect_spacing a 130
 echo end >&3; exec 3>&-
 expect_spacing a 140
 
+# A long explanation reaches the log whole.
+board 145 | sed "s/GND/$(printf 'G%.0s' $(seq 2000))/" > design/a.stackup
+wait_for grep -q 'G changed from 140 to 145 um" file="a.stackup"$' log
+
 # A folder that's moved in is watched, and still is once it's renamed.
 mkdir -p outside/deep; board 150 > outside/deep/b.stackup; mv outside design/old
 expect_spacing old/deep/b 150
