@@ -170,6 +170,12 @@ fn side_changes(direction: Direction, was: Side, now: Side) -> List<Cause> {
 }
 
 fn solve_row(layer: Str, inputs: Inputs, narrowest: Width) -> Row {
+  // The row's width is solved from the very inputs that it records.
+  claim result.entry.layer == layer and result.entry.inputs == inputs
+  claim if CrossSection.of(inputs.copper, inputs.above, inputs.below) is some(section) {
+    result.entry.solution == solver.solve(section, inputs.target, narrowest)
+  }
+
   solution: Solution = match CrossSection.of(inputs.copper, inputs.above, inputs.below) {
     some(section) => solver.solve(section, inputs.target, narrowest)
     none => :no_reference

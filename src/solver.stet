@@ -23,19 +23,47 @@ pub fn solve(section: CrossSection, target: Ohms, narrowest: Width) -> Solution 
   claim if result is :on_target(trace) { trace.width >= narrowest }
   claim if result is :at_minimum(trace) { trace.width == narrowest }
 
+  // By the formulas, it only gives up on a target that's out of reach at one end or the other.
+  spec is_too_high = section.ohms(F64(narrowest)).v < as_float(target)
+  claim (result is :at_minimum(_)) == is_too_high
+  claim (result is :too_wide)
+    == (not is_too_high and section.ohms(F64(max_width)).v > as_float(target))
+  claim if result is :on_target(trace) and narrowest < max_width {
+    is_nearer_of_pair(trace.width, section, as_float(target))
+  }
+
   goal = as_float(target)
   if section.ohms(F64(narrowest)).v < goal { return :at_minimum(trace_at(section, narrowest)) }
   if section.ohms(F64(max_width)).v > goal { return :too_wide }
   :on_target(trace_at(section, nearest_width(section, goal, narrowest)))
 }
 
+// Whether the impedance crosses the goal between `low` and the next width, and `width` is whichever
+// of those two comes nearer.
+spec fn is_nearer_at(low: Int, width: Width, section: CrossSection, goal: F64) -> Bool {
+  if not 1 <= low < max_width { return false }
+  (narrow, wide) = (section.ohms(F64(low)).v, section.ohms(F64(low + 1)).v)
+  not narrow < goal
+    and not wide > goal
+    and width == if narrow - goal <= goal - wide { low } else { low + 1 }
+}
+
+spec fn is_nearer_of_pair(width: Width, section: CrossSection, goal: F64) -> Bool {
+  is_nearer_at(width, width, section, goal) or is_nearer_at(width - 1, width, section, goal)
+}
+
 // Newton's method, on whole widths. Impedance falls as a trace widens, so the answer stays between
 // `low` and `high`. Each step lands strictly between them, so the search ends whatever the slope.
 fn nearest_width(section: CrossSection, goal: F64, narrowest: Width) -> Width {
+  proved require not section.ohms(F64(narrowest)).v < goal
+  proved require not section.ohms(F64(max_width)).v > goal
   claim result >= narrowest
+  claim if narrowest < max_width { is_nearer_of_pair(result, section, goal) }
 
   var low: Width = narrowest, high: Width = max_width, width: Width = narrowest
   while high - low > 1 {
+    invariant narrowest <= low and (low < high or narrowest == max_width)
+    invariant not section.ohms(F64(low)).v < goal and not section.ohms(F64(high)).v > goal
     decreases high - low
 
     width = newton_step(section, goal, F64(width)).to_int_clamped(low + 1, high - 1)
