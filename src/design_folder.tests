@@ -1,5 +1,6 @@
 import system { FakeDisk, FakeLog }
 import ./samples { edited, five_layers }
+import ./stackup { Micrometers, Ohms, Permittivity }
 
 fn disk_with_board() -> FakeDisk {
   var disk = FakeDisk.new()
@@ -142,6 +143,49 @@ test "a layer that can't meet its target gets a warning at every save" {
   expect logged(warning)
   save(edited(from, to))
   expect logged(warning) and logged("solved=0 kept=3")
+}
+
+// A panic on any one board would stop the watcher for all of them.
+test "any name is either refused or gets a table that's then kept" (name: Text) {
+  save(edited(each("TOP", "GND", "cpu"), name))
+  if Log.lines[0].starts_with("error: the stackup has a mistake") { return }
+
+  before = table()
+  Log.lines.clear()
+  _ = refresh("design", "a.stackup")
+  expect table() == before
+  expect Log.lines == [`info: the table is up to date solved=0 kept=3 file="a.stackup"`]
+}
+
+data Ply { copper: Micrometers, target: Ohms?, thickness: Micrometers, er: Permittivity }
+
+test "any numbers in range get a table that's then kept" (minimum: Micrometers, plies: List<Ply>) {
+  var text = "fabricator min_width_um={minimum}\nregions all\n"
+  for at, ply in plies {
+    text.add(
+      if ply.target is some(target) {
+        "signal L{at} copper_um={ply.copper} target_ohm={target} region=all\n"
+      } else {
+        "plane L{at} copper_um={ply.copper}\n"
+      }
+    )
+
+    text.add("dielectric thickness_um={ply.thickness} er={ply.er}\n")
+  }
+
+  signals = plies.count(ply => ply.target is not none)
+  save("{text}end")
+  expect logged("solved={signals} kept=0")
+  before = table()
+  save("{text}end")
+  expect table() == before and logged("solved=0 kept={signals}")
+}
+
+test "a stackup that's gone leaves its table, and isn't an error" {
+  save(five_layers)
+  before = table()
+  io.remove("design/a.stackup")
+  expect refresh("design", "a.stackup") == :finished and table() == before and not logged("error")
 }
 
 test "a power cut during a save leaves the old table or the new one" {

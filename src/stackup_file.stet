@@ -6,9 +6,21 @@ pub data Invalid { line: Int, problem: Text }
 
 // The `end` line is what tells a whole file from one that an editor is still writing.
 pub fn parse(text: Str) -> Stackup {
+  claim if succeeds {
+    any line in text.trim_prefix("\u{feff}").lines() { is_end_line(line) }
+  }
+
+  claim if succeeds {
+    has_distinct_names(result.layers) and is_insulated(result.layers)
+  }
+
   var draft = Draft {}
   lines = text.trim_prefix("\u{feff}").lines()
   for index, line in lines {
+    invariant if draft.has_ended {
+      any earlier in lines[..index] { is_end_line(earlier) }
+    }
+
     draft.add_line(line) catch mistake {
       fail Invalid { line: index + 1, problem: mistake.problem }
     }
@@ -16,6 +28,32 @@ pub fn parse(text: Str) -> Stackup {
 
   draft.finish() catch mistake {
     fail Invalid { line: max(lines.size, 1), problem: mistake.problem }
+  }
+}
+
+spec fn is_end_line(line: Str) -> Bool { line.cut('#').0.word_list() == ["end"] }
+
+spec fn name_of(layer: Layer) -> Text? {
+  match layer {
+    :signal(signal) => signal.name
+    :plane(plane) => plane.name
+    :dielectric(_) => none
+  }
+}
+
+// Rows and references go by name, so two layers with one name would be taken for each other.
+spec fn has_distinct_names(layers: [Layer]) -> Bool {
+  every lower in 0..layers.size {
+    every upper in 0..lower {
+      name_of(layers[upper]) is none or name_of(layers[upper]) != name_of(layers[lower])
+    }
+  }
+}
+
+// No two copper layers touch. The formulas divide by the spacing to a plane, so it mustn't be 0.
+spec fn is_insulated(layers: [Layer]) -> Bool {
+  every at in 1..layers.size {
+    layers[at - 1] is :dielectric(_) or layers[at] is :dielectric(_)
   }
 }
 
@@ -28,8 +66,14 @@ type Draft {
   layers: List<Layer> = [],
   has_ended: Bool = false,
 }
+  claim has_distinct_names(@layers) and is_insulated(@layers)
+  claim every layer in @layers {
+    if name_of(layer) is some(name) { @copper_names.has(name) }
+  }
 
 fn Draft.add_line(edit self, line: Str) {
+  claim if @has_ended { old @has_ended or is_end_line(line) }
+
   (content, _) = line.cut('#')
   words = content.words().list()
   if words.is_empty() { return }
@@ -63,6 +107,8 @@ fn Draft.set_fabricator(edit self, words: [Str]) {
 }
 
 fn Draft.add_copper(edit self, name: Str, take layer: Layer) {
+  proved require name_of(layer) == name
+
   if @copper_names.has(name) { fail Mistake { problem: "two layers are named {name}" } }
   if @layers.last() is some(previous) and previous is not :dielectric(_) {
     fail Mistake { problem: "{name} needs a dielectric between it and the copper above" }
