@@ -65,7 +65,11 @@ fn microstrip(width: Sloped, copper: F64, substrate: Slab, cover: Slab) -> Slope
 // The impedance of a thin trace in air, whose width is `ratio` times its height over one plane.
 fn microstrip_in_air(ratio: Sloped) -> Sloped {
   fringe = 6.0 + (tau - 6.0) * (-(30.666 / ratio).pow(0.7528)).exp()
-  free_space_ohms / tau * (fringe / ratio + (1.0 + 4.0 / ratio.powi(2)).sqrt()).ln()
+
+  // This is ln(fringe/ratio + sqrt(1 + narrowness)), rearranged to keep its digits for a wide
+  // trace.
+  narrowness = 4.0 / ratio.powi(2)
+  free_space_ohms / tau * (fringe / ratio + narrowness / (1.0 + (1.0 + narrowness).sqrt())).log1p()
 }
 
 // How much wider a thin trace would have to be to match this one. All three are in units of height.

@@ -58,6 +58,21 @@ test "no neighboring width is nearer to the target" (
   }
 }
 
+test "the impedance still falls as a trace widens, where it's millions of times its height" {
+  section = Surroundings {
+    copper: 0.702,
+    height: 0.003,
+    er: 1.001,
+    other: 0.001,
+    other_er: 320.573,
+    has_two_planes: false,
+  }.section()
+
+  for width in 681_200..681_300 {
+    expect section.ohms(F64(width + 1)).v < section.ohms(F64(width)).v
+  }
+}
+
 test "on ordinary boards, the width is the best of all that are allowed" {
   section = Surroundings {
     copper: each(12, 70),
