@@ -73,6 +73,21 @@ test "a table catches up once a full disk has room, with no further save" with s
   })
 }
 
+test "whatever fails after a save, the table is whole, and a restart brings it up to date"
+    with scenarios {
+  with_design(() => {
+    _ = start_watcher()
+    older = table()
+    newer = older.replace("173,49.93,ok,50,35,,0,1,GND,100", "211,49.98,ok,50,35,,0,1,GND,120")
+    write_file(stackup, thicker)
+    simulate(() => wait(1s))
+    expect table() == older or table() == newer
+
+    _ = start_watcher()
+    expect table() == newer and read_file(stackup) == thicker
+  })
+}
+
 test "two watchers and a run of quick saves end with the last save's table" (pauses: List<u8>)
     with scenarios {
   set_time_limit(120s)
