@@ -39,6 +39,18 @@ Each row has a layer's `width_um`, the `impedance_ohm` that this width gives, an
 
 Impedances come from Hammerstad and Jensen's microstrip formula and Wheeler's stripline formula, with fitted terms for covered and off-center traces. They're estimates, which leave out etch taper, roughness and frequency.
 
+## How accurate the widths are
+**A width can be about 5% off its target impedance with FR-4 alone, and about 10% with mixed materials.** Those are the worst seen, and not guarantees, so have the fabricator confirm a width that matters. They were measured with the field solver in test/, on boards drawn at random:
+
+| Sheets | Boards | Within 2% | Worst |
+|-|-:|-:|-:|
+| FR-4 alone, `er` 3.9 to 4.6 | 479 | 92% | 5.2% |
+| Mixed materials, `er` 2.2 to 4.6 | 483 | 77% | 8.5% |
+
+Those boards have targets of 28 to 75 ohms, 18 to 70 um of copper, and up to three sheets of 75 to 710 um on a side. `slow/accuracy_survey.py out/stackup-watch` measures them again. A separate draw of 200 boards found one of mixed materials that was **9.7%** off.
+
+The formulas take each side for one material, though the sheet beside the trace counts for most. For example, take a 75 ohm trace of 18 um copper, with sheets of 508 um (`er` 4.4) and 254 um (2.2) down to a plane, and 127 um (4.6), 127 um (3.48) and 75 um (4.4) up to one. The table gives 169 um and 75.05 ohms, where the field solver finds 70.8.
+
 ## What's proved
 - A layer's reference on each side is the nearest plane that isn't split in its region, or none if there's no such plane.
 - Every signal layer gets one row, in order, which records its present references, spacings, target and copper.
@@ -51,5 +63,5 @@ That a new row's text reads back as its values is checked each time one is made.
 ## What's only tested
 - Reading the stackup, and measuring spacings and permittivities.
 - Getting the old rows out of the table's file, and the new ones into it.
-- The formulas, and finding the nearest width. On eleven varied boards, a field solver in test/ puts the written widths within 2% of their targets. Unusual shapes may be further off.
+- The formulas, and finding the nearest width. See above for how far off they can be.
 - The log's words, noticing saves, two watchers at once, a full disk and a power cut.

@@ -27,6 +27,13 @@ BOARDS = {
     "wide": (25, 18, [(100, 4.2), PLANE], [(600, 4.2), PLANE]),
 }
 
+# The formulas take each side for one material, so they're further off where its sheets differ.
+# This is the board that README.md quotes, with its distance from the target in percent.
+KNOWN_ERRORS = {
+    "mixed": (5.5, (75, 18, [(508, 4.4), (254, 2.2), PLANE],
+                    [(127, 4.6), (127, 3.48), (75, 4.4), PLANE])),
+}
+
 
 def stackup(target, copper, below, above):
     def lines(side, plane_name):
@@ -130,28 +137,48 @@ def impedance(width, copper, below, above):
     return 376.730 / math.sqrt(loaded * in_air)
 
 
-def write_tables():
+def written_rows(boards):
+    """Runs the built program on the boards, and returns each one's row."""
     os.mkdir("design")
-    for name, board in BOARDS.items():
+    for name, board in boards.items():
         with open(f"design/{name}.stackup", "w") as file:
             file.write(stackup(*board))
 
     watcher = subprocess.Popen([os.environ["PROGRAM"], "design"], stderr=subprocess.PIPE, text=True)
     try:
         finished = 0
-        while finished < len(BOARDS):
+        while finished < len(boards):
             line = watcher.stderr.readline()
-            assert line.startswith("info:"), line
+            assert line.startswith(("info:", "warn: the target needs")), line
             finished += "the table is up to date" in line
     finally:
         watcher.kill()
         watcher.wait()
 
+    rows = {}
+    for name in boards:
+        with open(f"design/{name}.widths.csv") as file:
+            [rows[name]] = csv.DictReader(file)
+    return rows
 
-write_tables()
-for name, (target, *section) in BOARDS.items():
-    with open(f"design/{name}.widths.csv") as file:
-        [row] = csv.DictReader(file)
-    ohms = impedance(int(row["width_um"]), *section)
-    print(f"{name}: {row['width_um']} um gives {ohms:.2f} ohm, for a target of {target}")
-    assert abs(ohms / target - 1) <= TOLERANCE
+
+def error(board, row):
+    """Returns how far the row's width puts the trace from its target, as a fraction of that."""
+    assert row["status"] == "ok", row
+    target, *section = board
+    return impedance(int(row["width_um"]), *section) / target - 1
+
+
+def main():
+    boards = BOARDS | {name: board for name, (_, board) in KNOWN_ERRORS.items()}
+    for name, row in written_rows(boards).items():
+        off = error(boards[name], row)
+        print(f"{name}: {row['width_um']} um is {off:+.1%} off")
+        if name in KNOWN_ERRORS:
+            assert round(100 * abs(off), 1) == KNOWN_ERRORS[name][0]
+        else:
+            assert abs(off) <= TOLERANCE
+
+
+if __name__ == "__main__":
+    main()
