@@ -31,7 +31,7 @@ pub spec fn exact_air(layers: [Layer]) -> Fraction {
 }
 
 // Whether `er` is the exact value to the nearest thousandth. A value that's halfway is rounded up,
-// and so may one that's up to 0.0000001 short of halfway. With no sheets, there's only air.
+// and one that's up to 0.0000001 short of halfway may be too. With no sheets, there's only air.
 pub spec fn is_series(er: Permittivity, layers: [Layer]) -> Bool {
   thickness = layers.sum(layer => sheet_units(layer))
   air = exact_air(layers)
@@ -64,6 +64,7 @@ pub proof fn order_is_ignored(a: [Layer], b: [Layer]) {
   require is_permutation(a, b)
   claim in_series(a) == in_series(b)
 
+  // The result comes from these two sums alone.
   permutation_sum(a, b, layer => sheet_units(layer))
   permutation_sum(a, b, layer => scaled_air(layer))
 }
@@ -84,5 +85,4 @@ pub proof fn cutting_is_ignored(whole: [Layer], cut: [Layer], at: Size) {
   prove cut == whole[..at] + [cut[at], cut[at + 1]] + whole[at + 1..]
   prove scaled_air(whole[at]) == scaled_air(cut[at]) + scaled_air(cut[at + 1])
   prove whole.sum(layer => sheet_units(layer)) == cut.sum(layer => sheet_units(layer))
-  prove whole.sum(layer => scaled_air(layer)) == cut.sum(layer => scaled_air(layer))
 }

@@ -108,8 +108,6 @@ proof fn way_is_a_slice(layers: [Layer], at: Int, reference: Int?, direction: Di
     .is_empty()
   prove range_list(start, end).filter(other => lies(other, direction, at, reference))
     == range_list(start, end)
-  prove range_list(0, layers.size).filter(other => lies(other, direction, at, reference))
-    == range_list(start, end)
 }
 
 pub fn side(layers: [Layer], at: Size, region: Str, direction: Direction) -> Side {

@@ -43,7 +43,5 @@ pub proof fn one_more_line(text: [u8], line: [u8]) {
   if text.find('\n') is some(end) {
     one_more_line(text[end + 1..], line)
     prove (text + line).find('\n') == end
-    prove (text + line)[end + 1..] == text[end + 1..] + line
-    prove (text + line)[..end + 1] == text[..end + 1]
   }
 }

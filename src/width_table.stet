@@ -115,17 +115,9 @@ pub fn Table.text(self) -> Text {
   ending = if @uses_crlf { "\r\n" } else { "\n" }
   var text = "{if @has_byte_order_mark { byte_order_mark } else { "" }}{header}{ending}"
   spec first = text
-  proof text_lines.one_more_line([], text)
   for at, row in @rows {
     invariant at == @rows.size or text.ends_with("\n")
     invariant lines_of(text).size == at + 1 and lines_of(text)[0] == first
-    invariant every done, earlier in @rows[..at] {
-      if earlier.line.ends_with("\n") or (@lacks_last_ending and done == @rows.size - 1) {
-        lines_of(text)[done + 1] == earlier.line
-      } else {
-        lines_of(text)[done + 1] == earlier.line + ending
-      }
-    }
 
     is_finished = row.line.ends_with("\n") or (@lacks_last_ending and at == @rows.size - 1)
     line = if is_finished { row.line } else { row.line + ending }

@@ -22,7 +22,6 @@ proof fn air_is_close(layers: [Layer]) {
   if layers.last() is some(last) {
     spec rest = layers[..layers.size - 1]
     air_is_close(rest)
-    prove thickness == rest.sum(layer => sheet_units(layer)) + sheet_units(last)
     prove air == rest.sum(layer => scaled_air(layer)) + scaled_air(last)
     if last is :dielectric(sheet) {
       one_more_sheet(
@@ -47,10 +46,6 @@ proof fn one_more_sheet(thickness: Int, air: Int, exact: Fraction, added: Int, e
     <= (air + added * inverse + thickness + added) * (exact.bottom * er)
 
   prove inverse * er <= scale <= (inverse + 1) * er
-  prove air * exact.bottom * er <= scale * exact.top * er <= (air + thickness) * exact.bottom * er
-  prove inverse * er * (added * exact.bottom)
-    <= scale * (added * exact.bottom)
-    <= (inverse + 1) * er * (added * exact.bottom)
 }
 
 proof fn rounding_is_close(layers: [Layer]) {
@@ -78,13 +73,5 @@ proof fn quotient_is_close(thickness: Int, air: Int, exact: Fraction, er: Int) {
   claim 10_000 * thickness * exact.bottom < (10_000 * er + 5000) * exact.top
 
   prove (2 * er - 1) * air <= 2 * thickness * scale < (2 * er + 1) * air
-  prove 1000 <= er <= 10_000_000
-  prove 2 * thickness * scale * exact.bottom < (2 * er + 1) * air * exact.bottom
   prove (2 * er + 1) * (air * exact.bottom) <= (2 * er + 1) * (scale * exact.top)
-  prove (10_000 * er - 5001) * thickness <= 100_000_000_000 * thickness
-  prove (10_000 * er - 5001) * (air + thickness) <= 10_000 * thickness * scale
-  prove (10_000 * er - 5001) * (air + thickness) * exact.bottom
-    <= 10_000 * thickness * scale * exact.bottom
-  prove (10_000 * er - 5001) * (scale * exact.top)
-    <= (10_000 * er - 5001) * ((air + thickness) * exact.bottom)
 }
