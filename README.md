@@ -52,16 +52,39 @@ Those boards have targets of 28 to 75 ohms, 18 to 70 um of copper, and up to thr
 The formulas take each side for one material, though the sheet beside the trace counts for most. For example, take a 75 ohm trace of 18 um copper, with sheets of 508 um (`er` 4.4) and 254 um (2.2) down to a plane, and 127 um (4.6), 127 um (3.48) and 75 um (4.4) up to one. The table gives 169 um and 75.05 ohms, where the field solver finds 70.8.
 
 ## What's proved
-- A layer's reference on each side is the nearest plane that isn't split in its region, or none if there's no such plane.
-- Every signal layer gets one row, in order, which records its present references, spacings, target and copper.
-- If none of those changed, the layer keeps its row's text, unless the width is below the minimum or was held at a minimum that has since dropped. Any other row is solved afresh, and has a recorded cause.
-- Every width, kept or new, is a whole number of micrometers, and no less than the minimum.
-- A table is only saved after the stackup and the old table have been read without failure.
+These hold for any board that the stackup's reader returns, and any old table.
 
-That a new row's text reads back as its values is checked each time one is made.
+**References and spacings**
+- A layer's reference on each side is the nearest plane that isn't split in its region, or none if there's no such plane.
+- The spacing is the sum of the sheets on the way, and of the copper on the way if it ends at a plane.
+- The `er` is that of those sheets in series, to the nearest thousandth, except that a value within 0.0000001 below halfway may round up. Reordering the sheets, or listing one as two, doesn't change it.
+- No edit elsewhere on the board changes a side whose plane and layers on the way are the same.
+
+**The table**
+- The saved file is the header and one row for each signal layer, in order. Each row's cells hold the layer's present references, spacings, permittivities, target and copper.
+- If none of those changed, the layer keeps its line of the old file byte for byte, ending included, unless the width is below the minimum or is an `at_minimum` width that's now above it. A line that had no ending may gain one. Any other layer is solved afresh from the values in its new row.
+- Every width, kept or new, is a whole number of micrometers, and no less than the minimum.
+- A row says `no_reference` exactly when it has no plane on either side.
+- By the formulas, a new row says `at_minimum` or `too_wide` only when its target is out of reach at that end. Otherwise its width is the nearer of two neighbors that the target lies between, unless the minimum is a whole meter.
+
+**The log**
+- A solved layer's causes are each thing that differs from its old row, with the old and new values, and nothing else. If it had no row, that's the cause.
+- The planes that are listed as passed over are just those on the way, and each is split in the layer's region.
+- Each solved layer is logged with its explanation before the table is saved.
+
+**The files**
+- A stackup is only accepted if it has an `end` line, no two copper layers share a name, and none touch.
+- A refresh changes no file but that stackup's table, and saves that at most once, after both files have been read and understood. A file whose first line isn't the header is refused. A refresh that finds the stackup and doesn't fail has saved the new table, or found it there already.
+
+## What's checked as it runs
+- A new row's text reads back as its values. If it didn't, the program would stop before saving.
 
 ## What's only tested
-- Reading the stackup, and measuring spacings and permittivities.
-- Getting the old rows out of the table's file, and the new ones into it.
-- The formulas, and finding the nearest width. See above for how far off they can be.
-- The log's words, noticing saves, two watchers at once, a full disk and a power cut.
+- That the stackup's reader accepts a good file, and gets its names and numbers right.
+- That a well-formed line of the old table is taken for a row, and not dropped. Also which line ending a new row gets, and that a byte-order mark stays.
+- The formulas, whose limits are given above, and the `impedance_ohm` column. Also that impedance falls as a trace widens, which makes the nearer neighbor the best of all widths.
+- The words that explain each cause, and the warnings. src/model.tests compares the table and those words with a plain model, over random edits.
+- That no stackup makes the program panic.
+- Finding stackups, naming their tables, noticing saves, two watchers at once, a kill, a full disk and a power cut.
+
+Nothing checks a kept row's width, impedance or status against the formulas, so a hand edit to those is believed.
