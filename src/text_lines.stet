@@ -29,7 +29,9 @@ pub fn split(text: Str) -> List<Str> {
 }
 
 pub fn without_ending(line: Str) -> Str {
-  claim line == result + "\r\n" or line == result + "\n" or line == result
+  claim line
+    == result
+      + if line.ends_with("\r\n") { "\r\n" } else if line.ends_with("\n") { "\n" } else { "" }
 
   line.strip_suffix("\r\n") else line.trim_suffix("\n")
 }
