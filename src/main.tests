@@ -1,6 +1,7 @@
 // These tests run the real main on a simulated machine.
+import io
 import server/scenarios {
-  CommandResult, HostProcess, read_file, run_command, start_command, wait, write_file,
+  CommandResult, HostProcess, main_host, read_file, run_command, start_command, wait, write_file,
 }
 import ./samples { edited, five_layers }
 
@@ -102,6 +103,18 @@ test "two watchers and a run of quick saves end with the last save's table" (pau
 
     save(stackup, five_layers)
     expect table() == expected
+  })
+}
+
+test "the program ends if the project around its folder is set aside for a fresh copy"
+    with scenarios {
+  with_design(() => {
+    write_file("project/{stackup}", five_layers)
+    process = start_command("project/design")
+    wait(1s)
+    main_host().run_function(() => io.rename("project", "project.old"))
+    save("project/{stackup}", thicker)
+    expect process.wait_for_exit(5s) == 1 and process.stderr().contains("moved or removed")
   })
 }
 
