@@ -1,4 +1,5 @@
 // These tests run the real main on a simulated machine.
+import file_details
 import io
 import server/scenarios {
   CommandResult, HostProcess, main_host, read_file, run_command, start_command, wait, write_file,
@@ -115,6 +116,49 @@ test "the program ends if the project around its folder is set aside for a fresh
     main_host().run_function(() => io.rename("project", "project.old"))
     save("project/{stackup}", thicker)
     expect process.wait_for_exit(5s) == 1 and process.stderr().contains("moved or removed")
+  })
+}
+
+// The watcher is given current/design, where current is a link to work/rev_a.
+type Reshuffle = repoint_link | move_design | move_revision | move_work | move_sibling
+
+fn Reshuffle.apply(self) {
+  match self {
+    :repoint_link => {
+      io.remove("current")
+      file_details.make_symlink("work/rev_b", "current")
+    }
+    :move_design => io.rename("work/rev_a/design", "aside")
+    :move_revision => io.rename("work/rev_a", "aside")
+    :move_work => io.rename("work", "aside")
+    :move_sibling => io.rename("work/rev_b", "aside")
+  }
+}
+
+test "the program ends exactly when its path no longer leads to the folder that it watches"
+    with scenarios {
+  (reshuffle, is_replaced) = (each(Reshuffle.all), each(false, true))
+  with_design(() => {
+    write_file("work/rev_a/{stackup}", five_layers)
+    write_file("work/rev_b/{stackup}", five_layers)
+    main_host().run_function(() => file_details.make_symlink("work/rev_a", "current"))
+    process = start_command("current/design")
+    wait(1s)
+
+    main_host().run_function(() => {
+      reshuffle.apply()
+      if is_replaced { io.make_folders("work/rev_a/design") }
+      if io.exists("current/design") { io.save("current/design/a.stackup", thicker) }
+    })
+
+    exit_code = process.wait_for_exit(5s)
+    if reshuffle is :move_sibling {
+      expect exit_code is none
+        and read_file("work/rev_a/design/a.widths.csv") is some(widths)
+        and widths.contains("TOP,211,")
+    } else {
+      expect exit_code == 1 and process.stderr().contains("moved or removed")
+    }
   })
 }
 

@@ -28,9 +28,10 @@ END
 # expect_spacing NAME SPACING: waits until that board's table has the spacing.
 expect_spacing() { wait_for grep -qs ",GND,$2," "design/$1.widths.csv"; }
 
+# start [FOLDER]
 start() {
   : > log
-  "$PROGRAM" design 2> log &
+  "$PROGRAM" "${1:-design}" 2> log &
   watcher=$!
   wait_for grep -q watching log
 }
@@ -123,5 +124,21 @@ expect_exit 1
 mkdir design
 start
 rmdir design
+wait_for grep -q 'moved or removed' log
+expect_exit 1
+
+# Linux doesn't report that a link on the way was repointed.
+mkdir rev_a rev_b; ln -s rev_a current
+start current
+ln -sfn rev_b current
+wait_for grep -q 'moved or removed' log
+expect_exit 1
+
+# Nor that an empty folder was removed, while a process is in it.
+: > log
+(cd rev_a && exec "$PROGRAM" .) 2> log &
+watcher=$!
+wait_for grep -q watching log
+rmdir rev_a
 wait_for grep -q 'moved or removed' log
 expect_exit 1
