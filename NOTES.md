@@ -29,4 +29,4 @@
 - Removing or renaming a stackup leaves its old table where it is.
 - Files whose names begin with a dot, and everything in `.git`, are ignored. Symbolic links in the folder aren't followed, and a stackup or a table that is one is logged as an error.
 - A table is refreshed about 0.1 s after a save, and is only written if it differs. If the disk refuses, it's tried again every 15 s.
-- The program exits with 1 if the folder can't be watched, or is moved or removed, and with 2 for a wrong command line.
+- The program exits with 1 if the folder can't be watched, or is moved or removed, and with 2 for a wrong command line. The folder counts as moved once its path leads elsewhere, as when a folder above it is renamed or a link on the way is repointed. That's noticed within a second.

@@ -1,5 +1,7 @@
 // The event loop, which refreshes each stackup's table soon after that stackup is saved.
+import file_details
 import file_watch
+import io
 import logging
 import system
 import tasks
@@ -12,25 +14,32 @@ const settle_time = 100ms
 // How long to wait after the disk has refused a read or a write.
 const retry_time = 15s
 
+// The longest that the program goes without checking that the design folder is still in its place.
+const check_interval = 1s
+
 pub data FolderGone {}
 
 FolderGone is Shown {
   fn text(self) -> LogLine { "the design folder was moved or removed" }
 }
 
-// `due` says when to refresh each stackup that's waiting for it.
-type Watcher { top: Path, due: Map<Text, MonotonicTime> = Map() }
+// `watched` is the folder that `top` led to at the start. `due` says when to refresh each stackup
+// that's waiting for it.
+type Watcher { top: Path, watched: unix.Metadata, due: Map<Text, MonotonicTime> = Map() }
 
 // Runs until the task is canceled, or the folder can't be watched any longer.
 pub fn run(top: Path) {
+  watched = file_details.metadata(top, follow: true) else fail io.error(top, :missing)
+
   // The watch begins before the first listing, so that no save can fall between the two.
   var watch = file_watch.watch_tree(top, [design_folder.ignored_folder])
-  var watcher = Watcher { top }
+  var watcher = Watcher { top, watched }
   watcher.schedule_all()
   logging.info("watching", [("folder", "{top.display()}")])
 
   while not tasks.is_canceled() {
     changes = tasks.limit_waits(watcher.time_to_wait(), () => watch.next()) else []
+    if watcher.has_lost_folder() { fail FolderGone {} }
     for change in changes { watcher.note(change) }
     watcher.refresh_due()
   }
@@ -38,8 +47,20 @@ pub fn run(top: Path) {
 
 // This is never 0, since a wait of no time wouldn't collect any changes.
 fn Watcher.time_to_wait(self) -> Duration {
-  soonest = @due.values().min() else return forever
-  max(soonest - Clock.monotonic(), 1ms)
+  soonest = @due.values().min() else return check_interval
+  max(min(soonest - Clock.monotonic(), check_interval), 1ms)
+}
+
+// The watch stays on the old folder, and says nothing, if a folder above it is moved or a link on
+// the way is repointed. Nor does it always report the removal of a folder that a process is in.
+fn Watcher.has_lost_folder(self) -> Bool {
+  // A disk that doesn't answer may come back, and a refresh logs its failures meanwhile.
+  found = file_details.metadata(@top, follow: true) catch _ { return false }
+  now = found else return true
+
+  // Some file systems give every folder 0 links.
+  is_removed = now.links == 0 and @watched.links > 0
+  is_removed or (now.device, now.inode) != (@watched.device, @watched.inode)
 }
 
 fn Watcher.note(edit self, change: unix.Change) {
