@@ -58,6 +58,14 @@ test "a misspelled region is refused" {
   expect complaint("cpu,rf", "cpu,fr") == "7: the region `fr` isn't in a `regions` line above"
 }
 
+test "regions that differ only after a # aren't taken for one" {
+  text = sample
+    .replace("regions cpu rf", "regions rf ddr#1 ddr#2")
+    .replace("region=cpu", "region=ddr#1")
+    .replace("split=cpu,rf", "split=ddr#2")
+  expect parse(text) fails Invalid { line: 3, .. }
+}
+
 test "a name that would break the table is refused" {
   expect complaint("GND", each("a,b", "\"a", "=1", "+3V3", "-a", "@a", "a\u{1b}"))
     .contains("isn't a name")
