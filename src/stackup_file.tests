@@ -66,6 +66,36 @@ test "regions that differ only after a # aren't taken for one" {
   expect parse(text) fails Invalid { line: 3, .. }
 }
 
+type Place = signal_name | plane_name | region | split
+type Symbol = Int where 0 <= it <= 7
+type Spelling = List<Symbol> where it.size <= 4
+
+test "a name is read whole or refused, wherever it stands" (place: Place, spelling: Spelling) {
+  symbols = ["a", "1", "µ", ".", "#", ",", "=", "\""]
+  name = "a" + spelling.map(symbol => symbols[symbol]).join("")
+  signal: Text = if place is :signal_name { name } else { "TOP" }
+  plane: Text = if place is :plane_name { name } else { "GND" }
+  region: Text = if place is :region { name } else { "a" }
+  split: Text = if place is :split { name } else { "a" }
+  (declared, comment) = (each("", name), each("", " # why", "\t#why"))
+  text = """
+    fabricator min_width_um=75
+    regions a {declared}{comment}
+    signal {signal} copper_um=35 target_ohm=50 region={region}{comment}
+    dielectric thickness_um=100 er=4.2#core
+    plane {plane} copper_um=18 split={split}{comment}
+    end
+    """
+
+  board = parse(text) catch _ {
+    expect declared.is_empty() or spelling.any(symbol => symbol >= 4)
+    return
+  }
+
+  expect board.layers[0] is :signal(top) and top.name == signal and top.region == region
+  expect board.layers[2] is :plane(gnd) and gnd.name == plane and gnd.split_in.join(",") == split
+}
+
 test "a name that would break the table is refused" {
   expect complaint("GND", each("a,b", "\"a", "=1", "+3V3", "-a", "@a", "a\u{1b}"))
     .contains("isn't a name")
