@@ -14,7 +14,7 @@ The log, on standard error, names the cause:
     info: the table is up to date solved=1 kept=2 file="board.stackup"
 
 ## The stackup file
-List the layers from the top of the board down, as [example/board.stackup](example/board.stackup) does. Lengths are in micrometers, numbers may have three decimal places, and `#` begins a comment.
+List the layers from the top of the board down, as [example/board.stackup](example/board.stackup) does. Lengths are in micrometers, numbers may have three decimal places, and `#` begins a comment. After a region's name, it needs a space before it.
 
 | Line | Meaning |
 |-|-|

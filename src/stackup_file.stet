@@ -74,10 +74,15 @@ type Draft {
 fn Draft.add_line(edit self, line: Str) {
   claim if @has_ended { old @has_ended or is_end_line(line) }
 
-  (content, _) = line.cut('#')
+  (content, comment) = line.cut('#')
   words = content.words().list()
   if words.is_empty() { return }
   if @has_ended { fail Mistake { problem: "only comments may follow `end`" } }
+
+  // Or else ddr#1 and ddr#2 would both be read as ddr, with a comment.
+  if comment is not none and ends_in_region(content) {
+    fail Mistake { problem: "a region's name can't hold `#`, so put a space before a comment" }
+  }
 
   match words {
     ["fabricator", ..] => @set_fabricator(words[1..])
@@ -90,6 +95,14 @@ fn Draft.add_line(edit self, line: Str) {
       problem: "expected fabricator, regions NAME, signal NAME, plane NAME, dielectric or end",
     }
   }
+}
+
+// Whether the text's very last character is in a region's name. A layer's name never ends a line.
+fn ends_in_region(content: Str) -> Bool {
+  words = content.words().list()
+  last = words.last() else return false
+  content.ends_with(last)
+    and (words[0] == "regions" or last.starts_with("region=") or last.starts_with("split="))
 }
 
 fn Draft.finish(take self) -> Stackup {
