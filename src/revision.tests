@@ -62,6 +62,13 @@ test "a new minimum reaches only the rows that it limits" {
   expect fresh_rows(coarse)[0].entry.solution is :at_minimum(trace) and trace.width == 200
 }
 
+test "a minimum that is the nearest width anyway doesn't hold the row" {
+  // 173 um gives 49.93 ohms, which is nearer to 50 than 172 um's 50.09.
+  exact = edited("min_width_um=75", "min_width_um=173")
+  expect solved(exact, five_layers) == ""
+  expect fresh_rows(exact)[0].line == "TOP,173,49.93,ok,50,35,,0,1,GND,100,4.2"
+}
+
 test "a row that's kept isn't solved or spelled again" {
   line = "TOP,0999,1.0,ok,50.00,35,,0,1,GND,100,4.20"
   by_hand = Row.parse(line) else panic("that's a row")
