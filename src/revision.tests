@@ -107,7 +107,7 @@ fn board_of(minimum: Choice, coppers: [Copper]) -> Stackup {
   Stackup { minimum_width: Micrometers.units(60_500 * (1 + minimum)), layers }
 }
 
-test "after any edits, the widths are those of a fresh start" (
+test "after any edits, the rows are those of a fresh start" (
   start: List<Copper>,
   edits: List<(u8, Copper, Choice)>,
 ) {
@@ -116,7 +116,29 @@ test "after any edits, the widths are those of a fresh start" (
     if position < coppers.size { coppers[position] = copper } else { coppers.push(copper) }
     board = board_of(minimum, coppers)
     rows = revise(board, rows).map(outcome => outcome.row)
-    expect rows.map(row => row.entry.solution.trace())
-      == revise(board, []).map(outcome => outcome.row.entry.solution.trace())
+    expect rows == revise(board, []).map(outcome => outcome.row)
+  }
+}
+
+type Thickness = Int where 50 <= it <= 2000
+type Offset = Int where -2 <= it <= 2
+
+test "a new minimum rewrites a row only to change its width" (
+  thickness: Thickness,
+  offsets: List<Offset>,
+) {
+  var board = stackup_file.parse(edited("thickness_um=100", "thickness_um={thickness}"))
+  board.minimum_width = 1
+  var row = revise(board, [])[0].row
+  best = row.entry.solution.trace()?.width else panic("TOP has a plane")
+
+  for offset in offsets {
+    board.minimum_width = Micrometers.units(1000 * (best + offset))
+    next = revise(board, [row])[0].row
+    (was, now) = (row.entry.solution.trace()?.width, next.entry.solution.trace()?.width)
+    expect now == max(best, best + offset) and (next == row) == (now == was)
+    expect (next.entry.solution is :at_minimum(_)) == (offset > 0)
+    expect next == revise(board, [])[0].row
+    row = next
   }
 }
