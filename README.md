@@ -65,7 +65,7 @@ These hold for any board that the stackup's reader returns, and any old table.
 - If none of those changed, the layer keeps its line of the old file byte for byte, ending included, unless the width is below the minimum or is an `at_minimum` width that's now above it. A line that had no ending may gain one. Any other layer is solved afresh from the values in its new row.
 - Every width, kept or new, is a whole number of micrometers, and no less than the minimum.
 - A row says `no_reference` exactly when it has no plane on either side.
-- By the formulas, a new row says `at_minimum` or `too_wide` only when its target is out of reach at that end. Otherwise its width is the nearer of two neighbors that the target lies between, unless the minimum is a whole meter.
+- By the formulas, a new `ok` width is the nearer of two neighbors that the target lies between. A new row only says `too_wide` if a meter isn't wide enough, and `at_minimum` if the target needs a width below the minimum, to the nearest micrometer, or below 1 um.
 
 **The log**
 - A solved layer's causes are each thing that differs from its old row, with the old and new values, and nothing else. If it had no row, that's the cause.

@@ -24,18 +24,26 @@ pub fn solve(section: CrossSection, target: Ohms, narrowest: Width) -> Solution 
   claim if result is :at_minimum(trace) { trace.width == narrowest }
 
   // By the formulas, it only gives up on a target that's out of reach at one end or the other.
-  spec is_too_high = section.ohms(F64(narrowest)).v < as_float(target)
-  claim (result is :at_minimum(_)) == is_too_high
-  claim (result is :too_wide)
-    == (not is_too_high and section.ohms(F64(max_width)).v > as_float(target))
-  claim if result is :on_target(trace) and narrowest < max_width {
-    is_nearer_of_pair(trace.width, section, as_float(target))
+  spec is_too_high = section.ohms(F64(max(narrowest - 1, 1))).v < as_float(target)
+  claim if is_too_high { result is :at_minimum(_) }
+  claim if result is :at_minimum(_) {
+    is_too_high or (narrowest > 1 and is_nearer_of_pair(narrowest - 1, section, as_float(target)))
   }
 
+  claim (result is :too_wide)
+    == (not is_too_high and section.ohms(F64(max_width)).v > as_float(target))
+  claim if result is :on_target(trace) { is_nearer_of_pair(trace.width, section, as_float(target)) }
+
+  // The search starts just below the minimum, which only holds a trace back if that width is
+  // nearer.
   goal = as_float(target)
-  if section.ohms(F64(narrowest)).v < goal { return :at_minimum(trace_at(section, narrowest)) }
+  start: Width = max(narrowest - 1, 1)
+  if section.ohms(F64(start)).v < goal { return :at_minimum(trace_at(section, narrowest)) }
   if section.ohms(F64(max_width)).v > goal { return :too_wide }
-  :on_target(trace_at(section, nearest_width(section, goal, narrowest)))
+
+  width = nearest_width(section, goal, start)
+  if width < narrowest { return :at_minimum(trace_at(section, narrowest)) }
+  :on_target(trace_at(section, width))
 }
 
 // Whether the impedance crosses the goal between `low` and the next width, and `width` is whichever
@@ -54,15 +62,16 @@ spec fn is_nearer_of_pair(width: Width, section: CrossSection, goal: F64) -> Boo
 
 // Newton's method, on whole widths. Impedance falls as a trace widens, so the answer stays between
 // `low` and `high`. Each step lands strictly between them, so the search ends whatever the slope.
-fn nearest_width(section: CrossSection, goal: F64, narrowest: Width) -> Width {
-  proved require not section.ohms(F64(narrowest)).v < goal
+fn nearest_width(section: CrossSection, goal: F64, start: Width) -> Width {
+  proved require start < max_width
+  proved require not section.ohms(F64(start)).v < goal
   proved require not section.ohms(F64(max_width)).v > goal
-  claim result >= narrowest
-  claim if narrowest < max_width { is_nearer_of_pair(result, section, goal) }
+  claim result >= start
+  claim is_nearer_of_pair(result, section, goal)
 
-  var low: Width = narrowest, high: Width = max_width, width: Width = narrowest
+  var low: Width = start, high: Width = max_width, width: Width = start
   while high - low > 1 {
-    invariant narrowest <= low and (low < high or narrowest == max_width)
+    invariant start <= low < high
     invariant not section.ohms(F64(low)).v < goal and not section.ohms(F64(high)).v > goal
     decreases high - low
 
