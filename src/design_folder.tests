@@ -108,6 +108,14 @@ test "a damaged row is solved again, and a repeated one is dropped" {
     and logged("solved=1 kept=2")
 }
 
+test "a table that a spreadsheet saved in Latin-1 still follows its stackup" {
+  save(edited("IN1", "µC"))
+  io.save("design/a.widths.csv", table().bytes.replace("µ", [0xb5]))
+  save(edited("IN1", "µC").replace("thickness_um=100", "thickness_um=120"))
+  expect logged("isn't a row line=3") and logged("solved=2 kept=1")
+  expect table().contains("TOP,211,") and table().contains("µC,189,")
+}
+
 test "a row that denies its own plane is solved again, with no false warning" {
   save(five_layers)
   before = table()
