@@ -92,9 +92,10 @@ test "a mistake in the stackup leaves the table alone" {
 }
 
 test "someone else's file is never overwritten" {
-  io.save("design/a.widths.csv", "net,width\n")
+  other = concat([each("net,width\n".bytes, [0xff, 0xfe, 'l', 0])])
+  io.save("design/a.widths.csv", other)
   save(five_layers)
-  expect table() == "net,width\n" and logged("another kind of file")
+  expect io.read("design/a.widths.csv") == other and logged("another kind of file")
 }
 
 test "a damaged row is solved again, and a repeated one is dropped" {
@@ -114,6 +115,26 @@ test "a table that a spreadsheet saved in Latin-1 still follows its stackup" {
   save(edited("IN1", "µC").replace("thickness_um=100", "thickness_um=120"))
   expect logged("isn't a row line=3") and logged("solved=2 kept=1")
   expect table().contains("TOP,211,") and table().contains("µC,189,")
+}
+
+test "whatever bytes get into one row, the others are kept or solved as usual" (
+  damage: List<u8>,
+  position: u8,
+) {
+  save(five_layers)
+  fresh = table()
+  lines = fresh.lines()
+  at = position % (lines[2].size + 1)
+  damaged = concat([lines[2][..at], damage, lines[2][at..]])
+  by_hand = lines[3].replace("229", "230")
+  io.save("design/a.widths.csv", concat(["{lines[0]}\n{lines[1]}\n{by_hand}\n", damaged]))
+  save(edited("thickness_um=100", "thickness_um=120"))
+
+  updated = table()
+  expect updated.lines() is [_, top, inner, bottom]
+    and top.starts_with("TOP,211,")
+    and inner.starts_with("IN1,")
+    and bottom == by_hand
 }
 
 test "a row that denies its own plane is solved again, with no false warning" {
