@@ -23,7 +23,8 @@
 - Lengths are above 0 and at most a meter, targets are above 0 and at most 10,000 ohms, and `er` is from 1 to 10,000. A fractional minimum is rounded up.
 - A layer whose status isn't `ok` gets a warning at every save.
 - A width, an impedance or a status that's edited by hand is believed, apart from question 4, and is kept like any other row's. So an `at_minimum` row is only kept while its width is the minimum. To have a row solved again, delete it and save the stackup. Changing or removing a table does nothing until then.
-- A line of the table that isn't a row is dropped, and the log says so unless it's blank. Of two rows for one layer, the first counts.
+- Both files are UTF-8, though a stackup's comments may hold other bytes, such as a Latin-1 µ.
+- A line of the table that isn't a row, or isn't UTF-8, is dropped, and the log says so unless it's blank. Of two rows for one layer, the first counts.
 - A kept row keeps its own line ending, and a new one takes the header's. A byte-order mark stays. A last row with no ending only gets one when another row comes after it.
 - A file that has the table's name but not its header is never overwritten.
 - Removing or renaming a stackup leaves its old table where it is.

@@ -55,9 +55,7 @@ pub fn refresh(top: Path, path: Str) -> Progress {
         )
         io.Error(e) => {
           logging.error("can't update the table", [("path", "{e.path}"), ("reason", "{e.reason}")])
-          if e.reason is not :link | :not_file | :is_folder | :not_folder | :not_utf8 {
-            return :try_again
-          }
+          if e.reason is not :link | :not_file | :is_folder | :not_folder { return :try_again }
         }
       }
     }
@@ -85,7 +83,7 @@ fn update_table(folder: io.Folder, path: Str) {
   claim before table_update.plan(board, old_text) {
     (any stackup_file.parse(source) returned parsed { parsed == board and was_read(path, source) })
       and (was_read(table_path(path), old_text)
-        or (old_text == "" and was_missing(table_path(path))))
+        or (old_text.is_empty() and was_missing(table_path(path))))
   }
 
   // Every layer has been logged by then, so that no crash can leave a new width unexplained.
@@ -103,9 +101,9 @@ fn update_table(folder: io.Folder, path: Str) {
   }
 
   // Editors' temporary files are often gone by now. A removed stackup leaves its table behind.
-  source = folder.read_text(path) catch io.Error { reason: :missing, .. } { return }
+  source = folder.read(path) catch io.Error { reason: :missing, .. } { return }
   board = stackup_file.parse(source)
-  old_text = folder.read_text(table_path(path)) catch io.Error { reason: :missing, .. } { "" }
+  old_text = folder.read(table_path(path)) catch io.Error { reason: :missing, .. } { [] }
   update = table_update.plan(board, old_text)
   outcomes = update.outcomes
 
@@ -116,7 +114,7 @@ fn update_table(folder: io.Folder, path: Str) {
     log_outcome(outcome, board)
   }
 
-  if update.text != old_text { folder.save(table_path(path), update.text) }
+  if update.text.bytes != old_text { folder.save(table_path(path), update.text) }
 
   kept = outcomes.count(outcome => outcome.causes.is_empty())
   logging.info("the table is up to date", [
@@ -125,12 +123,12 @@ fn update_table(folder: io.Folder, path: Str) {
   ])
 }
 
-spec fn was_read(path: Str, text: Str) -> Bool {
-  any io.Folder.read_text(_, name, _) returned contents { name == path and contents == text }
+spec fn was_read(path: Str, bytes: [u8]) -> Bool {
+  any io.Folder.read(_, name, _) returned contents { name == path and contents == bytes }
 }
 
 spec fn was_missing(path: Str) -> Bool {
-  any io.Folder.read_text(_, name, _) failed io.Error(e) { name == path and e.reason is :missing }
+  any io.Folder.read(_, name, _) failed io.Error(e) { name == path and e.reason is :missing }
 }
 
 fn log_dropped_rows(previous: Table, unreadable_lines: [Int], outcomes: [Outcome]) {

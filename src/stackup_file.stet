@@ -5,15 +5,17 @@ import ./stackup { Thousandths }
 pub data Invalid { line: Int, problem: Text }
 
 // The `end` line is what tells a whole file from one that an editor is still writing.
-pub fn parse(text: Str) -> Stackup {
+pub fn parse(source: [u8]) -> Stackup {
   claim if succeeds {
-    any line in text.trim_prefix("\u{feff}").lines() { is_end_line(line) }
+    any line in source.utf8_lossy().trim_prefix("\u{feff}").lines() { is_end_line(line) }
   }
 
   claim if succeeds {
     has_distinct_names(result.layers) and is_insulated(result.layers)
   }
 
+  // Bytes that aren't UTF-8 do no harm in a comment, and are a mistake on their line elsewhere.
+  text = source.utf8_lossy()
   var draft = Draft {}
   lines = text.trim_prefix("\u{feff}").lines()
   for index, line in lines {
@@ -173,6 +175,8 @@ fn read_dielectric(words: [Str]) -> Dielectric {
 // A name goes into the table as it is, so it mustn't need quotes, or run as a spreadsheet's
 // formula.
 fn read_name(word: Str) -> Text {
+  if word.contains("\u{fffd}") { fail Mistake { problem: "`{word}` isn't valid UTF-8" } }
+
   starts_well = word.get(0) is some(first) and first is not '+' | '-' | '@'
   if not starts_well or word.chars.any(c => c is ',' | '"' | '=' or c.is_unsafe_to_print()) {
     fail Mistake {

@@ -23,6 +23,24 @@ test "a Windows editor's line endings and byte-order mark make no difference" {
   expect parse("\u{feff}" + sample.replace("\n", "\r\n")) == parse(sample)
 }
 
+test "bytes that aren't UTF-8 are passed over in a comment, and are a mistake anywhere else" {
+  at = each(0..sample.size)
+  line_start = sample[..at].cut_last('\n').1 else sample[..at]
+  damaged = concat([sample[..at], [0xb5], sample[at..]])
+  if line_start.has('#') {
+    expect parse(damaged) == parse(sample)
+  } else {
+    expect parse(damaged) fails Invalid { .. }
+  }
+}
+
+test "a name that isn't UTF-8 is reported with its line" {
+  expect parse(sample.bytes.replace("GND", [0xb5, 'C'])) fails Invalid {
+    line: 7,
+    problem: "`\u{fffd}C` isn't valid UTF-8",
+  }
+}
+
 test "a file that's cut short anywhere is refused" {
   expect parse(sample[..each(0..sample.size)]) fails Invalid { .. }
 }

@@ -11,7 +11,7 @@ pub data Update {
   text: Text,
 }
 
-pub fn plan(board: Stackup, old_text: Str) -> Update {
+pub fn plan(board: Stackup, old_text: [u8]) -> Update {
   // The rules are applied to the rows that the old file has, for each signal layer in order.
   claim if succeeds {
     result.previous == Table.parse(old_text).0

@@ -13,10 +13,10 @@ pub spec fn is_one_line(line: [u8]) -> Bool {
   line.size > 0 and every at in 0..line.size - 1 { line[at] != '\n' }
 }
 
-pub fn split(text: Str) -> List<Str> {
+pub fn split(text: [u8]) -> List<[u8]> {
   claim result == lines_of(text)
 
-  var lines = List<Str>(), rest = text
+  var lines = List<[u8]>(), rest = text
   while rest.find('\n') is some(end) {
     invariant lines + lines_of(rest) == lines_of(text)
 

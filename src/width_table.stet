@@ -32,12 +32,13 @@ pub fn Row.new(entry: Entry) -> Row {
   row
 }
 
-pub fn Row.parse(line: Str) -> Row? {
+pub fn Row.parse(line: [u8]) -> Row? {
   claim if result is some(row) { row.line == line }
 
-  content = without_ending(line)
+  text = try line.utf8()
+  content = without_ending(text)
   if content.has('\n') { return none }
-  Row { line, entry: try parse_entry(content) }
+  Row { line: text, entry: try parse_entry(content) }
 }
 
 const byte_order_mark = "\u{feff}"
@@ -54,9 +55,10 @@ pub data Table {
 pub data NotAWidthTable {}
 
 // Also returns the numbers of the lines that aren't rows, such as the marks of a merge conflict.
-pub fn Table.parse(text: Str) -> (Table, List<Int>) {
+// It takes bytes, so that a line that isn't UTF-8 costs only that line.
+pub fn Table.parse(text: [u8]) -> (Table, List<Int>) {
   spec file = lines_after_mark(text)
-  claim fails == (file.size > 0 and without_ending(file[0]) != header)
+  claim fails == (file.size > 0 and not is_header(file[0]))
 
   // The rows are all the lines after the header that can be read as rows, in order.
   claim if succeeds {
@@ -65,13 +67,13 @@ pub fn Table.parse(text: Str) -> (Table, List<Int>) {
 
   lines = lines_after_mark(text)
   first = lines.first() else return (Table {}, [])
-  if without_ending(first) != header { fail NotAWidthTable {} }
+  if not is_header(first) { fail NotAWidthTable {} }
 
   var rows = List<Row>(), unreadable = List<Int>()
   for index, line in lines[1..] {
     if Row.parse(line) is some(row) {
       rows.push(row)
-    } else if not line.is_blank() {
+    } else if not line.trim().is_empty() {
       unreadable.push(index + 2)
     }
   }
@@ -86,11 +88,16 @@ pub fn Table.parse(text: Str) -> (Table, List<Int>) {
   (table, unreadable)
 }
 
-pub fn lines_after_mark(text: Str) -> List<Str> {
-  claim result
-    == lines_of(if text.starts_with(byte_order_mark) { text.bytes[3..] } else { text.bytes })
+fn is_header(line: [u8]) -> Bool {
+  claim result == (line == header or line == header + "\n" or line == header + "\r\n")
 
-  text_lines.split(text.trim_prefix(byte_order_mark))
+  line.utf8() is some(text) and without_ending(text) == header
+}
+
+pub fn lines_after_mark(text: [u8]) -> List<[u8]> {
+  claim result == lines_of(if text.starts_with(byte_order_mark) { text[3..] } else { text })
+
+  text_lines.split(text.strip_prefix(byte_order_mark) else text)
 }
 
 // Whether the file's lines are the header and then each row's own text. A row that has no ending
