@@ -64,8 +64,10 @@ pub proof fn order_is_ignored(a: [Layer], b: [Layer]) {
   require is_permutation(a, b)
   claim in_series(a) == in_series(b)
 
-  // The result comes from these two sums alone.
+  // The result comes from two sums alone: the thickness of the sheets,
   permutation_sum(a, b, layer => sheet_units(layer))
+
+  // and that of the air which they stand for.
   permutation_sum(a, b, layer => scaled_air(layer))
 }
 

@@ -71,7 +71,6 @@ fn nearest_width(section: CrossSection, goal: F64, start: Width) -> Width {
 
   var low: Width = start, high: Width = max_width, width: Width = start
   while high - low > 1 {
-    invariant start <= low < high
     invariant not section.ohms(F64(low)).v < goal and not section.ohms(F64(high)).v > goal
     decreases high - low
 

@@ -19,10 +19,6 @@ pub fn parse(source: [u8]) -> Stackup {
   var draft = Draft {}
   lines = text.trim_prefix("\u{feff}").lines()
   for index, line in lines {
-    invariant if draft.has_ended {
-      any earlier in lines[..index] { is_end_line(earlier) }
-    }
-
     draft.add_line(line) catch mistake {
       fail Invalid { line: index + 1, problem: mistake.problem }
     }

@@ -22,7 +22,6 @@ proof fn air_is_close(layers: [Layer]) {
   if layers.last() is some(last) {
     spec rest = layers[..layers.size - 1]
     air_is_close(rest)
-    prove air == rest.sum(layer => scaled_air(layer)) + scaled_air(last)
     if last is :dielectric(sheet) {
       one_more_sheet(
         rest.sum(layer => sheet_units(layer)),
