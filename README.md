@@ -74,7 +74,7 @@ These hold for any board that the stackup's reader returns, and any old table.
 
 **The files**
 - A stackup is only accepted if it has an `end` line, no two copper layers share a name, and none touch.
-- A refresh changes no file but that stackup's table, and saves that at most once, after both files have been read and understood. A file whose first line isn't the header is refused. A refresh that finds the stackup and doesn't fail has saved the new table, or found it there already.
+- A refresh changes no file but that stackup's table, and saves that at most once, after both files have been read and understood. A table whose first line isn't the header is refused, and an empty one counts as having no rows. A refresh that finds the stackup and doesn't fail has saved the new table, or found it there already.
 
 ## What's checked as it runs
 - A new row's text reads back as its values. If it didn't, the program would stop before saving.
@@ -82,9 +82,9 @@ These hold for any board that the stackup's reader returns, and any old table.
 ## What's only tested
 - That the stackup's reader accepts a good file, and gets its names and numbers right.
 - That a well-formed line of the old table is taken for a row, and not dropped. Also which line ending a new row gets, and that a byte-order mark stays.
-- The formulas, whose limits are given above, and the `impedance_ohm` column. Also that impedance falls as a trace widens, which makes the nearer neighbor the best of all widths.
+- The formulas, whose limits are given above, and the `impedance_ohm` column. Also that impedance falls as a trace widens, which makes the nearer neighbor the best of all widths, and that a new minimum only rewrites a row to change its width.
 - The words that explain each cause, and the warnings. src/model.tests compares the table and those words with a plain model, over random edits.
 - That no stackup makes the program panic.
-- Finding stackups, naming their tables, noticing saves, two watchers at once, a kill, a full disk and a power cut.
+- Finding stackups, naming their tables, noticing saves or a moved folder, two watchers at once, a kill, a full disk and a power cut.
 
 Nothing checks a kept row's width, impedance or status against the formulas, so a hand edit to those is believed.
