@@ -16,8 +16,18 @@ pub data Plane { name: Text, copper: Micrometers, split_in: List<Text> }
 pub data Dielectric { thickness: Micrometers, er: Permittivity }
 pub type Layer = signal(Signal) | plane(Plane) | dielectric(Dielectric)
 
-// The layers go from the top of the board to the bottom.
-pub data Stackup { minimum_width: Micrometers, layers: List<Layer> }
+// A net class. With a gap it's a differential pair, and its target is differential. With no
+// `regions`, it runs in each layer's own region.
+pub data Class {
+  name: Text,
+  target: Ohms,
+  gap: Micrometers?,
+  layers: Set<Text>,
+  regions: List<Text>?,
+}
+
+// The layers go from the top of the board to the bottom, and the classes are in the file's order.
+pub data Stackup { minimum_width: Micrometers, layers: List<Layer>, classes: List<Class> = [] }
 
 pub fn Layer.thickness(self) -> Micrometers {
   match self {

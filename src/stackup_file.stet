@@ -1,6 +1,6 @@
 // Reads a stackup file. README.md describes the format.
 import ./stackup { Dielectric, Layer, Micrometers, Ohms, Permittivity, Plane, Signal, Stackup }
-import ./stackup { Thousandths }
+import ./stackup { Class, Thousandths }
 
 pub data Invalid { line: Int, problem: Text }
 
@@ -19,12 +19,12 @@ pub fn parse(source: [u8]) -> Stackup {
   var draft = Draft {}
   lines = text.trim_prefix("\u{feff}").lines()
   for index, line in lines {
-    draft.add_line(line) catch mistake {
+    draft.add_line(line, index + 1) catch mistake {
       fail Invalid { line: index + 1, problem: mistake.problem }
     }
   }
 
-  draft.finish() catch mistake {
+  draft.finish() catch Mistake(mistake) {
     fail Invalid { line: max(lines.size, 1), problem: mistake.problem }
   }
 }
@@ -57,11 +57,15 @@ spec fn is_insulated(layers: [Layer]) -> Bool {
 
 data Mistake { problem: Text }
 
+data ClassLine { number: Int, class: Class }
+
 type Draft {
   minimum_width: Micrometers? = none,
+  minimum_gap: Micrometers? = none,
   regions: Set<Text> = Set(),
   copper_names: Set<Text> = Set(),
   layers: List<Layer> = [],
+  class_lines: Map<Text, ClassLine> = Map(),
   has_ended: Bool = false,
 }
   claim has_distinct_names(@layers) and is_insulated(@layers)
@@ -69,7 +73,7 @@ type Draft {
     if name_of(layer) is some(name) { @copper_names.has(name) }
   }
 
-fn Draft.add_line(edit self, line: Str) {
+fn Draft.add_line(edit self, line: Str, number: Int) {
   claim if @has_ended { old @has_ended or is_end_line(line) }
 
   (content, comment) = line.cut('#')
@@ -78,8 +82,8 @@ fn Draft.add_line(edit self, line: Str) {
   if @has_ended { fail Mistake { problem: "only comments may follow `end`" } }
 
   // Or else ddr#1 and ddr#2 would both be read as ddr, with a comment.
-  if comment is not none and ends_in_region(content) {
-    fail Mistake { problem: "a region's name can't hold `#`, so put a space before a comment" }
+  if comment is not none and last_name_kind(content) is some(kind) {
+    fail Mistake { problem: "a {kind}'s name can't hold `#`, so put a space before a comment" }
   }
 
   match words {
@@ -88,19 +92,27 @@ fn Draft.add_line(edit self, line: Str) {
     ["signal", name, ..] => @add_copper(name, :signal(@read_signal(name, words[2..])))
     ["plane", name, ..] => @add_copper(name, :plane(@read_plane(name, words[2..])))
     ["dielectric", ..] => @layers.push(:dielectric(read_dielectric(words[1..])))
+    ["class", name, ..] => @add_class(@read_class(name, words[2..]), number)
     ["end"] => @has_ended = true
     else => fail Mistake {
-      problem: "expected fabricator, regions NAME, signal NAME, plane NAME, dielectric or end",
+      problem: "expected fabricator, regions NAME, signal NAME, plane NAME, dielectric, class NAME or end",
     }
   }
 }
 
-// Whether the text's very last character is in a region's name. A layer's name never ends a line.
-fn ends_in_region(content: Str) -> Bool {
+// Says what kind of name the text's very last character is in, if it's in one. The name that a line
+// gives to its own layer or class never ends it.
+fn last_name_kind(content: Str) -> Str? {
   words = content.words().list()
-  last = words.last() else return false
-  content.ends_with(last)
-    and (words[0] == "regions" or last.starts_with("region=") or last.starts_with("split="))
+  last = try words.last()
+  if not content.ends_with(last) { return none }
+  if words[0] == "regions" { return "region" }
+
+  match last.cut('=') {
+    ("region" | "regions" | "split", some(_)) => "region"
+    ("layers", some(_)) => "layer"
+    else => none
+  }
 }
 
 fn Draft.finish(take self) -> Stackup {
@@ -109,12 +121,37 @@ fn Draft.finish(take self) -> Stackup {
   }
 
   minimum_width = @minimum_width else fail Mistake { problem: "there's no `fabricator` line" }
-  Stackup { minimum_width, layers: @layers }
+
+  // A class may come before its layers and the `fabricator` line, so it's only checked now.
+  signals = signal_names(@layers)
+  for _, line in @class_lines {
+    check_class(line.class, signals, @minimum_gap) catch mistake {
+      fail Invalid { line: line.number, problem: mistake.problem }
+    }
+  }
+
+  Stackup { minimum_width, layers: @layers, classes: @class_lines.values().map(line => line.class) }
+}
+
+fn signal_names(layers: [Layer]) -> Set<Text> {
+  Set.of(layers.filter_map(layer => if layer is :signal(signal) { signal.name } else { none }))
+}
+
+fn check_class(class: Class, signals: Set<Text>, minimum_gap: Micrometers?) {
+  for name in class.layers {
+    if not signals.has(name) { fail Mistake { problem: "`{name}` isn't a signal layer" } }
+  }
+
+  if class.gap is some(gap) and minimum_gap is some(minimum) and gap < minimum {
+    fail Mistake { problem: "gap_um is below min_gap_um, which is {stackup.as_text(minimum)}" }
+  }
 }
 
 fn Draft.set_fabricator(edit self, words: [Str]) {
   if @minimum_width is not none { fail Mistake { problem: "there are two `fabricator` lines" } }
-  @minimum_width = Fields.new(words, ["min_width_um"]).length("min_width_um")
+  fields = Fields.new(words, ["min_width_um", "min_gap_um"])
+  @minimum_width = fields.length("min_width_um")
+  @minimum_gap = fields.optional_length("min_gap_um")
 }
 
 fn Draft.add_copper(edit self, name: Str, take layer: Layer) {
@@ -134,8 +171,7 @@ fn Draft.read_signal(self, name: Str, words: [Str]) -> Signal {
   Signal {
     name: read_name(name),
     copper: fields.length("copper_um"),
-    target: Ohms.of(fields.number("target_ohm"))
-      else fail Mistake { problem: "target_ohm must be above 0 and at most 10000" },
+    target: fields.target(),
     region: @read_region(fields.text("region")),
   }
 }
@@ -148,6 +184,27 @@ fn Draft.read_plane(self, name: Str, words: [Str]) -> Plane {
   }
 
   Plane { name: read_name(name), copper: fields.length("copper_um"), split_in }
+}
+
+fn Draft.add_class(edit self, take class: Class, number: Int) {
+  name = class.name
+  if @class_lines.has(name) { fail Mistake { problem: "two classes are named {name}" } }
+  @class_lines[name] = ClassLine { number, class }
+}
+
+fn Draft.read_class(self, name: Str, words: [Str]) -> Class {
+  fields = Fields.new(words, ["target_ohm", "gap_um", "layers", "regions"])
+  Class {
+    name: read_name(name),
+    target: fields.target(),
+    gap: fields.optional_length("gap_um"),
+    layers: fields.names("layers"),
+    regions: if fields.values.has("regions") {
+      fields.names("regions").keys().map(region => @read_region(region))
+    } else {
+      none
+    },
+  }
 }
 
 // Regions are declared because a misspelled one would make a split plane look unbroken.
@@ -213,4 +270,27 @@ fn Fields.number(self, key: Str) -> Thousandths {
 fn Fields.length(self, key: Str) -> Micrometers {
   Micrometers.of(@number(key))
     else fail Mistake { problem: "{key} must be above 0 and at most 1000000" }
+}
+
+fn Fields.optional_length(self, key: Str) -> Micrometers? {
+  if @values.has(key) { @length(key) } else { none }
+}
+
+fn Fields.target(self) -> Ohms {
+  Ohms.of(@number("target_ohm"))
+    else fail Mistake { problem: "target_ohm must be above 0 and at most 10000" }
+}
+
+// Reads a list such as TOP,IN1, and keeps its order.
+fn Fields.names(self, key: Str) -> Set<Text> {
+  list = @text(key)
+  if list.is_empty() { fail Mistake { problem: "{key} is empty" } }
+
+  var names = Set<Text>()
+  for name in list.split(',') {
+    if names.has(name) { fail Mistake { problem: "{key} has `{name}` twice" } }
+    names.add(name)
+  }
+
+  names
 }

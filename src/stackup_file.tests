@@ -129,3 +129,66 @@ test "a file that isn't one whole board is refused" {
   expect complaint("end", "end\nregions io") == "9: only comments may follow `end`"
   expect complaint("plane", "plain").starts_with("7: expected fabricator")
 }
+
+const usb = "class usb target_ohm=90 gap_um=150 layers=TOP regions=rf,cpu"
+
+test "a class may stand anywhere below its regions, and takes no room in the stack" {
+  next = each("signal", "dielectric", "plane", "end")
+  board = parse(sample.replace(next, "{usb}\nclass cpu layers=TOP target_ohm=40\n{next}"))
+  expect board.layers == parse(sample).layers
+  expect board.classes == [
+    Class { name: "usb", target: 90, gap: 150, layers: Set.of(["TOP"]), regions: ["rf", "cpu"] },
+    Class { name: "cpu", target: 40, gap: none, layers: Set.of(["TOP"]), regions: none },
+  ]
+
+  expect complaint("dielectric er=4.2 thickness_um=100", usb).starts_with("7: GND needs")
+  expect complaint("# A two-layer board.", usb)
+    == "1: the region `rf` isn't in a `regions` line above"
+}
+
+// Returns the complaint about a class on line 5, above its layer, once it has been edited.
+fn class_complaint(from: Str, to: Str) -> Text {
+  complaint("signal", "{usb.replace(from, to)}\nsignal")
+}
+
+test "a mistake in a class's fields is reported with the class's line" {
+  expect class_complaint("target_ohm=90", "") == "5: target_ohm is missing"
+  expect class_complaint("layers=TOP", "") == "5: layers is missing"
+  expect class_complaint("=90", "=10000.001") == "5: target_ohm must be above 0 and at most 10000"
+  expect class_complaint("=150", each("=0", "=1000000.001"))
+    == "5: gap_um must be above 0 and at most 1000000"
+  expect class_complaint("usb", each("a,b", "-a", "a=b")).contains("isn't a name")
+  expect class_complaint("class", "class usb target_ohm=50 layers=TOP\nclass")
+    == "6: two classes are named usb"
+}
+
+test "a class lists signal layers and known regions, at least one and each once" {
+  name = each("GND", "top", "")
+  expect class_complaint("TOP", "TOP,{name}") == "5: `{name}` isn't a signal layer"
+  expect class_complaint("rf,", "io,") == "5: the region `io` isn't in a `regions` line above"
+  expect class_complaint("TOP", "") == "5: layers is empty"
+  expect class_complaint("rf,cpu", "") == "5: regions is empty"
+  expect class_complaint("TOP", "TOP,TOP") == "5: layers has `TOP` twice"
+  expect class_complaint("rf,cpu", "rf,cpu,rf") == "5: regions has `rf` twice"
+}
+
+test "a # that touches a name in a class's list is a mistake, and not a comment" {
+  expect class_complaint("cpu", "cpu#2").starts_with("5: a region's name can't hold `#`")
+  expect class_complaint("TOP", "TOP#2").starts_with("5: a layer's name can't hold `#`")
+  expect class_complaint("cpu", "cpu #2") == "accepted"
+}
+
+test "a gap below the fabricator's minimum is the class's mistake, even if that's given later" {
+  pair = "class usb target_ohm=90 gap_um=150 layers=TOP\nfabricator min_gap_um="
+  expect complaint("fabricator", "{pair}150") == "accepted"
+  expect complaint("fabricator", "{pair}150.001")
+    == "2: gap_um is below min_gap_um, which is 150.001"
+  expect complaint("fabricator", "{pair}0") == "3: min_gap_um must be above 0 and at most 1000000"
+}
+
+test "a file that's cut short above a class's layer is reported as cut short" {
+  expect parse("regions cpu rf\n{usb}\n") fails Invalid {
+    line: 2,
+    problem: "there's no `end` line, so the file may be cut short",
+  }
+}
