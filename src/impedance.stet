@@ -1,5 +1,5 @@
-// The impedance of a single trace, by closed-form approximations. They take the width as a dual
-// number, so each also gives its slope with respect to the width.
+// The impedance of a single trace or a pair, by closed-form approximations. They take the width as
+// a dual number, so each also gives its slope with respect to the width.
 import math { pi, tau }
 import extra/dual { Dual }
 import ./references { Side }
@@ -13,11 +13,17 @@ data Slab { height: F64, er: F64 }
 
 type Planes = one(substrate: Slab, cover: Slab) | two(near: Slab, far: Slab)
 
-// All that a trace's impedance depends on, apart from its width. Lengths are in micrometers.
-pub type CrossSection { copper: F64, planes: Planes }
+// All that a trace's impedance depends on, apart from its width. Lengths are in micrometers. With a
+// gap, the trace is one of a pair.
+pub type CrossSection { copper: F64, planes: Planes, gap: F64? }
 
 // Returns none if there's no plane on either side, since such a trace has no defined impedance.
-pub fn CrossSection.of(copper: Micrometers, above: Side, below: Side) -> CrossSection? {
+pub fn CrossSection.of(
+  copper: Micrometers,
+  above: Side,
+  below: Side,
+  gap: Micrometers? = none,
+) -> CrossSection? {
   claim (result is none) == (above.plane is none and below.plane is none)
 
   planes: Planes = match (above.plane is not none, below.plane is not none) {
@@ -28,20 +34,24 @@ pub fn CrossSection.of(copper: Micrometers, above: Side, below: Side) -> CrossSe
     (true, true) => :two(slab(below), slab(above))
   }
 
-  CrossSection { copper: as_float(copper), planes }
+  CrossSection { copper: as_float(copper), planes, gap: gap.map(length => as_float(length)) }
 }
 
 fn slab(side: Side) -> Slab {
   Slab { height: as_float(side.spacing), er: as_float(side.er) }
 }
 
-// Returns the impedance in ohms as `v`, and its slope in ohms per micrometer as `d[0]`.
+// Returns the impedance in ohms as `v`, and its slope in ohms per micrometer as `d[0]`. A pair's
+// is differential.
 pub fn CrossSection.ohms(self, width: F64) -> Sloped {
   [variable] = Dual.variables([width])
-  match @planes {
+  alone = match @planes {
     :one(substrate, cover) => microstrip(variable, @copper, substrate, cover)
     :two(near, far) => stripline(variable, @copper, near, far)
   }
+
+  gap = @gap else return alone
+  2.0 * alone / (1.0 + alone * coupling(variable, @copper, gap, @planes))
 }
 
 // Hammerstad and Jensen (1980), with a term of our own for the cover.
@@ -112,3 +122,47 @@ fn centered_stripline_in_air(width: Sloped, copper: F64, height: F64) -> Sloped 
   k = 16.0 / pi * height / effective_width
   free_space_ohms / (2.0 * tau) * (k / 2.0 * (k + (k * k + 6.27).sqrt())).log1p()
 }
+
+// The admittance, in siemens, that a trace gains from its partner's opposite voltage. That comes
+// from the field across the gap: straight between the two edges, and arching through each side.
+//
+// No term is negative, rises with the gap or falls with the width. That's what keeps a pair no
+// wider than a single trace, and no narrower for a wider gap, so keep it true. The constants were
+// fitted to a field solver.
+fn coupling(width: Sloped, copper: F64, gap: F64, planes: Planes) -> Sloped {
+  (near, far) = match planes {
+    :one(near, far) | :two(near, far) => (near, far)
+  }
+
+  // An arch reaches as far as the trace's size allows, unless the planes draw its field off first.
+  size = 7.0 * width + 2.8 * copper
+  near_arch = arch(softly_limited(size, 0.72 * near.height), gap)
+  far_reach = softly_limited(size, 14.0 * near.height)
+  edges = 2.0 * copper / gap
+  fade = 1.0 / (1.0 + 0.28 * gap / (near.height + copper)).powi(2)
+
+  // These are capacitances, in units of the permittivity of free space.
+  (in_air, loaded, shielding) = match planes {
+    :one(_, cover) => {
+      // The cover fills the gap, and the inner part of the arch on its side.
+      far_arch = arch(far_reach, gap)
+      covered = edges + arch(softly_limited(far_reach, 8.0 * cover.height), gap)
+      loaded = near.er * near_arch + far_arch + edges + (cover.er - 1.0) * covered
+      (near_arch + far_arch + edges, loaded, 1.0)
+    }
+    :two(_, _) => {
+      far_arch = arch(softly_limited(far_reach, 2.5 * far.height), gap)
+      loaded = near.er * near_arch + far.er * far_arch + (near.er + far.er) / 2.0 * edges
+      shielding = (-0.74 * gap / (near.height + copper + far.height)).exp()
+      (near_arch + far_arch + edges, loaded, shielding)
+    }
+  }
+
+  (in_air * loaded).sqrt() * (fade * shielding / free_space_ohms)
+}
+
+// The capacitance of the field that arches over the gap on one side, out to `reach`.
+fn arch(reach: Sloped, gap: F64) -> Sloped { 0.555 * (reach / gap).log1p() }
+
+// This is a little below the smaller of the two, and has no corner to upset Newton's method.
+fn softly_limited(length: Sloped, limit: F64) -> Sloped { limit / (1.0 + limit / length) }

@@ -60,3 +60,64 @@ test "the impedance is positive and finite at the ends of every range" {
     }
   }
 }
+
+fn pair_ohms(
+  width: F64,
+  gap: Micrometers,
+  copper: Micrometers,
+  above: Side,
+  below: Side,
+) -> Sloped {
+  section = CrossSection.of(copper, above, below, gap) else panic("the test gives a plane")
+  section.ohms(width)
+}
+
+test "a thin pair in air, midway between two planes, matches the exact solution" {
+  // These come from Cohn's conformal mapping.
+  expect is_within(2.0, pair_ohms(500.0, 250, 0.001, plane(500, 1), plane(500, 1)).v, 167.05)
+  expect is_within(2.0, pair_ohms(1000.0, 100, 0.001, plane(500, 1), plane(500, 1)).v, 101.38)
+}
+
+test "a pair matches a field solver, whether it's bare, masked or has one plane far off" {
+  expect is_within(2.0, pair_ohms(167.0, 150, 35, air, plane(100, 4.1)).v, 90.0)
+  expect is_within(2.0, pair_ohms(130.0, 150, 35, cover(20, 3.5), plane(100, 4.1)).v, 90.0)
+  expect is_within(2.0, pair_ohms(169.0, 150, 17.5, plane(200, 4.4), plane(1017.5, 4.338)).v, 90.0)
+}
+
+test "a pair that's far apart is two single traces" {
+  above = each(air, cover(20, 3.5), plane(400, 3.7))
+  alone = ohms(150.0, 35, above, plane(100, 4.2)).v
+  expect is_within(0.01, pair_ohms(150.0, 20_000, 35, above, plane(100, 4.2)).v, 2.0 * alone)
+}
+
+test "a pair's slope matches a finite difference" {
+  above = each(air, cover(20, 3.5), plane(400, 3.7))
+  width = each(50.0, 200.0, 3000.0)
+  rise = pair_ohms(width + 0.01, 100, 35, above, plane(100, 4.2)).v
+    - pair_ohms(width - 0.01, 100, 35, above, plane(100, 4.2)).v
+  expect is_within(0.01, pair_ohms(width, 100, 35, above, plane(100, 4.2)).d[0], rise / 0.02)
+}
+
+test "at the ends of every range, a pair's impedance rises with its gap, to twice a single trace's" {
+  extremes: List<Micrometers> = [0.001, 35, 1_000_000]
+  above = Side {
+    plane: each(none, some("GND")),
+    spacing: each(0.001, 1_000_000),
+    er: each(1, 10_000),
+  }
+
+  er: Permittivity = each(1, 10_000)
+  for copper in extremes {
+    for spacing in extremes {
+      for width in [1.0, 100.0, 1e6] {
+        below = plane(spacing, er)
+        rising = extremes.map(gap => pair_ohms(width, gap, copper, above, below).v)
+        expect 0.0
+          < rising[0]
+          <= rising[1]
+          <= rising[2]
+          <= 2.0 * ohms(width, copper, above, below).v
+      }
+    }
+  }
+}

@@ -1,3 +1,4 @@
+import random
 import ./references { Side }
 import ./stackup { Micrometers, Permittivity }
 
@@ -39,9 +40,9 @@ data Surroundings {
   has_two_planes: Bool,
 }
 
-fn Surroundings.section(self) -> CrossSection {
+fn Surroundings.section(self, gap: Micrometers? = none) -> CrossSection {
   above = Side { plane: if @has_two_planes { "PWR" } else { none }, spacing: @other, er: @other_er }
-  CrossSection.of(@copper, above, Side { plane: "GND", spacing: @height, er: @er })
+  CrossSection.of(@copper, above, Side { plane: "GND", spacing: @height, er: @er }, gap)
     else panic("it has a plane")
 }
 
@@ -49,8 +50,9 @@ test "no neighboring width is nearer to the target" (
   around: Surroundings,
   target: Ohms,
   narrowest: Width,
+  gap: Micrometers?,
 ) {
-  section = around.section()
+  section = around.section(gap)
   trace = solve(section, target, narrowest).trace() else return
   miss = (section.ohms(F64(trace.width)).v - as_float(target)).abs()
   for other in max(trace.width - 1, narrowest)..=min(trace.width + 1, max_width) {
@@ -81,11 +83,69 @@ test "on ordinary boards, the width is the best of all that are allowed" {
     other: each(25, 1200),
     other_er: 3.5,
     has_two_planes: each(false, true),
-  }.section()
+  }.section(each(none, some(150)))
 
   target: Ohms = each(28, 50, 75)
   best = List
-    .filled_by(3000, i => 75 + i)
+    .filled_by(5000, i => 75 + i)
     .min_by(width => (section.ohms(F64(width)).v - as_float(target)).abs())
   expect solve(section, target, 75).trace()?.width == best
+}
+
+// A trace that's too wide to have a width counts as wider than any that has one.
+fn solved_width(section: CrossSection, target: Ohms, narrowest: Width) -> Int {
+  solve(section, target, narrowest).trace()?.width else max_width + 1
+}
+
+// Solves pairs from the narrowest gap to the widest, and then a single trace of half their target.
+fn widths_by_gap(
+  around: Surroundings,
+  gaps: [Micrometers],
+  half: Ohms,
+  narrowest: Width,
+) -> List<Int> {
+  pairs = gaps.sorted().map(gap => solved_width(around.section(gap), half + half, narrowest))
+  pairs + [solved_width(around.section(), half, narrowest)]
+}
+
+test "on ordinary boards, a pair widens with its gap, up to a single trace of half its target" {
+  around = Surroundings {
+    copper: each(12, 70),
+    height: each(60, 400),
+    er: 4.2,
+    other: each(25, 1200),
+    other_er: 3.5,
+    has_two_planes: each(false, true),
+  }
+
+  gaps = List.filled_by(200, step => Micrometers.units(50_000 + 7_001 * step))
+  widths = widths_by_gap(around, gaps, each(40, 60), each(1, 75))
+  expect widths.is_sorted()
+}
+
+// Drawn numbers are mostly near the top of their ranges, so these are spread over every magnitude.
+fn any_magnitude(edit rng: random.Rng, low: F64, high: F64) -> Thousandths {
+  units = 1000.0 * low * (high / low).pow(rng.float())
+  Thousandths.units(units.round().to_int() else panic("it's within the range"))
+}
+
+test "on any board, a pair widens with its gap, up to a single trace of half its target" (
+  seed: u64,
+) {
+  var rng = random.new(seed)
+  for _ in 0..20 {
+    around = Surroundings {
+      copper: any_magnitude(edit rng, 0.001, 1e6),
+      height: any_magnitude(edit rng, 0.001, 1e6),
+      er: any_magnitude(edit rng, 1.0, 1e4),
+      other: any_magnitude(edit rng, 0.001, 1e6),
+      other_er: any_magnitude(edit rng, 1.0, 1e4),
+      has_two_planes: rng.below(2) == 0,
+    }
+
+    gap: Micrometers = any_magnitude(edit rng, 0.001, 999_999.0)
+    gaps: List<Micrometers> = [gap, gap + 0.001, any_magnitude(edit rng, 0.001, 1e6)]
+    half: Ohms = any_magnitude(edit rng, 0.001, 5000.0)
+    expect widths_by_gap(around, gaps, half, 1 + rng.below(100)).is_sorted()
+  }
 }
