@@ -138,8 +138,10 @@ fn log_dropped_rows(previous: Table, unreadable_lines: [Int], outcomes: [Outcome
 
   var awaited = Set.of(outcomes.map(outcome => outcome.signal.name))
   for row in previous.rows {
-    if not awaited.swap_remove(row.entry.layer) {
-      logging.info("dropping a row that no signal layer needs", [("layer", "{row.entry.layer}")])
+    if not awaited.swap_remove(row.entry.key.layer) {
+      logging.info("dropping a row that no signal layer needs", [
+        ("layer", "{row.entry.key.layer}"),
+      ])
     }
   }
 }

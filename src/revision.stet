@@ -3,7 +3,7 @@ import ./impedance { CrossSection }
 import ./references { Direction, Side }
 import ./solver { Solution }
 import ./stackup { Micrometers, Ohms, Permittivity, Signal, Stackup, Thousandths, Width }
-import ./width_table { Entry, Inputs, Row, status_fits_planes }
+import ./width_table { Entry, Inputs, Key, Row, status_fits_planes }
 
 // Why a layer was solved.
 pub type Cause =
@@ -33,7 +33,7 @@ pub fn revise(board: Stackup, previous: [Row]) -> List<Outcome> {
 }
 
 pub spec fn follows_rules(outcome: Outcome, board: Stackup, previous: [Row]) -> Bool {
-  old_row = previous.first_where(row => row.entry.layer == outcome.signal.name)
+  old_row = previous.first_where(row => row.entry.key.layer == outcome.signal.name)
   outcome.at < board.layers.size
     and board.layers[outcome.at] == :signal(outcome.signal)
     and describes_layer(outcome.row.entry, board, outcome.at, outcome.signal)
@@ -49,7 +49,7 @@ pub spec fn follows_rules(outcome: Outcome, board: Stackup, previous: [Row]) -> 
 
 // No row is left over from a different geometry.
 spec fn describes_layer(entry: Entry, board: Stackup, at: Size, signal: Signal) -> Bool {
-  entry.layer == signal.name
+  entry.key.layer == signal.name
     and entry.inputs.target == signal.target
     and entry.inputs.copper == signal.copper
     and entry.inputs.above == references.side(board.layers, at, signal.region, :above)
@@ -130,12 +130,13 @@ fn revise_layer(board: Stackup, at: Size, signal: Signal, previous: [Row]) -> Ou
   }
 
   narrowest = board.narrowest_width()
-  row = previous.first_where(each_row => each_row.entry.layer == signal.name) else return Outcome {
-    at,
-    signal,
-    row: solve_row(signal.name, inputs, narrowest),
-    causes: [:no_row],
-  }
+  row = previous.first_where(each_row => each_row.entry.key.layer == signal.name)
+    else return Outcome {
+      at,
+      signal,
+      row: solve_row(signal.name, inputs, narrowest),
+      causes: [:no_row],
+    }
 
   causes = causes_to_solve(row.entry, inputs, narrowest)
   if causes.is_empty() { return Outcome { at, signal, row, causes } }
@@ -171,7 +172,7 @@ fn side_changes(direction: Direction, was: Side, now: Side) -> List<Cause> {
 
 fn solve_row(layer: Str, inputs: Inputs, narrowest: Width) -> Row {
   // The row's width is solved from the very inputs that it records.
-  claim result.entry.layer == layer and result.entry.inputs == inputs
+  claim result.entry.key.layer == layer and result.entry.inputs == inputs
   claim if CrossSection.of(inputs.copper, inputs.above, inputs.below) is some(section) {
     result.entry.solution == solver.solve(section, inputs.target, narrowest)
   }
@@ -181,5 +182,5 @@ fn solve_row(layer: Str, inputs: Inputs, narrowest: Width) -> Row {
     none => :no_reference
   }
 
-  Row.new(Entry { layer, inputs, solution })
+  Row.new(Entry { key: Key { layer }, inputs, solution })
 }

@@ -71,7 +71,7 @@ test "a minimum that is the nearest width anyway doesn't hold the row" {
 
 test "a row that's kept isn't solved or spelled again" {
   line = "TOP,0999,1.0,ok,50.00,35,,0,1,GND,100,4.20"
-  by_hand = Row.parse(line) else panic("that's a row")
+  by_hand = Row.parse(line, :widths) else panic("that's a row")
   expect revise(stackup_file.parse(edited("er=4.1", "er=3.7")), [by_hand])[0].row.line == line
 }
 

@@ -14,7 +14,7 @@ pub data Update {
 pub fn plan(board: Stackup, old_text: [u8]) -> Update {
   // The rules are applied to the rows that the old file has, for each signal layer in order.
   claim if succeeds {
-    result.previous == Table.parse(old_text).0
+    result.previous == Table.parse(old_text, :widths).0
       and result.outcomes.map(outcome => Int(outcome.at))
         == range_list(0, board.layers.size).filter(at => board.layers[at] is :signal(_))
       and every outcome in result.outcomes { follows_rules(outcome, board, result.previous.rows) }
@@ -40,9 +40,9 @@ pub fn plan(board: Stackup, old_text: [u8]) -> Update {
   }
 
   // It only refuses a file that isn't a table.
-  claim fails == (Table.parse(old_text) fails _)
+  claim fails == (Table.parse(old_text, :widths) fails _)
 
-  (previous, unreadable_lines) = Table.parse(old_text)
+  (previous, unreadable_lines) = Table.parse(old_text, :widths)
   outcomes = revision.revise(board, previous.rows)
   text = Table { ..previous, rows: outcomes.map(outcome => outcome.row) }.text()
   Update { previous, unreadable_lines, outcomes, text }

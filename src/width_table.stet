@@ -1,15 +1,41 @@
-// The width table, a CSV file with a row for each signal layer. A row also holds all that its width
-// was solved from, so the table is the only state that the program keeps.
+// The two tables of widths, which are CSV files. The width table has a row for each signal layer,
+// and the class table for each layer, class and region. A row also holds all that its width was
+// solved from, so the tables are the only state that the program keeps.
 import ./references { Side }
 import ./solver { Solution, Trace }
 import ./stackup { Micrometers, Ohms, Permittivity, Thousandths, Width, as_text }
 import ./text_lines { is_one_line, lines_of, without_ending }
 
-pub const header = "layer,width_um,impedance_ohm,status,target_ohm,copper_um,"
+pub type Kind = widths | classes
+
+const shared_columns = "impedance_ohm,status,target_ohm,copper_um,"
   + "plane_above,spacing_above_um,er_above,plane_below,spacing_below_um,er_below"
 
-pub data Inputs { target: Ohms, copper: Micrometers, above: Side, below: Side }
-pub data Entry { layer: Text, inputs: Inputs, solution: Solution }
+const widths_header = "layer,width_um," + shared_columns
+const classes_header = "layer,class,region,width_um,gap_um," + shared_columns
+
+pub table header(kind: Kind) -> Str {
+  :widths  => widths_header
+  :classes => classes_header
+}
+
+// The names that a row is known by. Only the class table's rows have a route.
+pub data Key { layer: Text, route: Route? = none }
+pub data Route { class: Text, region: Text }
+
+pub fn Key.kind(self) -> Kind {
+  if @route is none { :widths } else { :classes }
+}
+
+pub data Inputs {
+  target: Ohms,
+  gap: Micrometers? = none,
+  copper: Micrometers,
+  above: Side,
+  below: Side,
+}
+
+pub data Entry { key: Key, inputs: Inputs, solution: Solution }
 
 // Whether the status is `no_reference` exactly when neither side has a plane.
 pub spec fn status_fits_planes(entry: Entry) -> Bool {
@@ -27,24 +53,27 @@ pub fn Row.new(entry: Entry) -> Row {
   proved require status_fits_planes(entry)
   claim result.entry == entry
 
-  row = Row.parse(format_entry(entry)) else panic("a row can be read back")
+  row = Row.parse(format_entry(entry), entry.key.kind()) else panic("a row can be read back")
   if row.entry != entry { panic("a row reads back as it was written") }
   row
 }
 
-pub fn Row.parse(line: [u8]) -> Row? {
-  claim if result is some(row) { row.line == line }
+pub fn Row.parse(line: [u8], kind: Kind) -> Row? {
+  claim if result is some(row) { row.line == line and row.entry.key.kind() == kind }
 
   text = try line.utf8()
   content = without_ending(text)
   if content.has('\n') { return none }
-  Row { line: text, entry: try parse_entry(content) }
+  entry = try parse_entry(content)
+  if entry.key.kind() != kind { return none }
+  Row { line: text, entry }
 }
 
 const byte_order_mark = "\u{feff}"
 
 // The Bools record how the file was laid out. `uses_crlf` goes by the header's line.
 pub data Table {
+  kind: Kind,
   rows: List<Row> = [],
   has_byte_order_mark: Bool = false,
   uses_crlf: Bool = false,
@@ -56,22 +85,23 @@ pub data NotAWidthTable {}
 
 // Also returns the numbers of the lines that aren't rows, such as the marks of a merge conflict.
 // It takes bytes, so that a line that isn't UTF-8 costs only that line.
-pub fn Table.parse(text: [u8]) -> (Table, List<Int>) {
+pub fn Table.parse(text: [u8], kind: Kind) -> (Table, List<Int>) {
   spec file = lines_after_mark(text)
-  claim fails == (file.size > 0 and not is_header(file[0]))
+  claim fails == (file.size > 0 and not is_header(file[0], kind))
 
   // The rows are all the lines after the header that can be read as rows, in order.
   claim if succeeds {
-    result.0.rows == file[min(file.size, 1)..].filter_map(line => Row.parse(line))
+    result.0.kind == kind
+      and result.0.rows == file[min(file.size, 1)..].filter_map(line => Row.parse(line, kind))
   }
 
   lines = lines_after_mark(text)
-  first = lines.first() else return (Table {}, [])
-  if not is_header(first) { fail NotAWidthTable {} }
+  first = lines.first() else return (Table { kind }, [])
+  if not is_header(first, kind) { fail NotAWidthTable {} }
 
   var rows = List<Row>(), unreadable = List<Int>()
   for index, line in lines[1..] {
-    if Row.parse(line) is some(row) {
+    if Row.parse(line, kind) is some(row) {
       rows.push(row)
     } else if not line.trim().is_empty() {
       unreadable.push(index + 2)
@@ -79,6 +109,7 @@ pub fn Table.parse(text: [u8]) -> (Table, List<Int>) {
   }
 
   table = Table {
+    kind,
     has_byte_order_mark: text.starts_with(byte_order_mark),
     uses_crlf: first.ends_with("\r\n"),
     lacks_last_ending: rows.last() is some(row) and not row.line.ends_with("\n"),
@@ -88,10 +119,11 @@ pub fn Table.parse(text: [u8]) -> (Table, List<Int>) {
   (table, unreadable)
 }
 
-fn is_header(line: [u8]) -> Bool {
-  claim result == (line == header or line == header + "\n" or line == header + "\r\n")
+fn is_header(line: [u8], kind: Kind) -> Bool {
+  spec names = header(kind)
+  claim result == (line == names or line == names + "\n" or line == names + "\r\n")
 
-  line.utf8() is some(text) and without_ending(text) == header
+  line.utf8() is some(text) and without_ending(text) == header(kind)
 }
 
 pub fn lines_after_mark(text: [u8]) -> List<[u8]> {
@@ -106,7 +138,10 @@ pub spec fn is_written_as(table: Table, text: [u8]) -> Bool {
   lines = lines_of(text)
   ending = if table.uses_crlf { "\r\n" } else { "\n" }
   lines.size == table.rows.size + 1
-    and lines[0] == (if table.has_byte_order_mark { byte_order_mark } else { "" }) + header + ending
+    and lines[0]
+      == (if table.has_byte_order_mark { byte_order_mark } else { "" })
+        + header(table.kind)
+        + ending
     and every at, row in table.rows {
       if row.line.ends_with("\n") or (table.lacks_last_ending and at == table.rows.size - 1) {
         lines[at + 1] == row.line
@@ -120,7 +155,7 @@ pub fn Table.text(self) -> Text {
   claim is_written_as(self, result)
 
   ending = if @uses_crlf { "\r\n" } else { "\n" }
-  var text = "{if @has_byte_order_mark { byte_order_mark } else { "" }}{header}{ending}"
+  var text = "{if @has_byte_order_mark { byte_order_mark } else { "" }}{header(@kind)}{ending}"
   spec first = text
   for at, row in @rows {
     invariant at == @rows.size or text.ends_with("\n")
@@ -137,16 +172,23 @@ pub fn Table.text(self) -> Text {
 
 fn format_entry(entry: Entry) -> Text {
   inputs = entry.inputs
-  "{entry.layer},{format_solution(entry.solution)},{as_text(inputs.target)},"
+  (width, ohms, status) = format_solution(entry.solution)
+  gap = inputs.gap.map(length => as_text(length)) else ""
+  start = match entry.key.route {
+    some(route) => "{entry.key.layer},{route.class},{route.region},{width},{gap}"
+    none => "{entry.key.layer},{width}"
+  }
+
+  "{start},{ohms},{status},{as_text(inputs.target)},"
     + "{as_text(inputs.copper)},{format_side(inputs.above)},{format_side(inputs.below)}"
 }
 
-fn format_solution(solution: Solution) -> Text {
+fn format_solution(solution: Solution) -> (Text, Text, Text) {
   match solution {
-    :on_target(trace) => "{trace.width},{as_text(trace.ohms)},ok"
-    :at_minimum(trace) => "{trace.width},{as_text(trace.ohms)},at_minimum"
-    :too_wide => ",,too_wide"
-    :no_reference => ",,no_reference"
+    :on_target(trace) => ("{trace.width}", as_text(trace.ohms), "ok")
+    :at_minimum(trace) => ("{trace.width}", as_text(trace.ohms), "at_minimum")
+    :too_wide => ("", "", "too_wide")
+    :no_reference => ("", "", "no_reference")
   }
 }
 
@@ -156,13 +198,26 @@ fn format_side(side: Side) -> Text {
 
 // Whether each cell says what the entry does, in the header's order.
 spec fn spells_entry(cells: [Str], entry: Entry) -> Bool {
-  cells.size == 12
-    and cells[0] == entry.layer
-    and spells_solution(cells[1], cells[2], cells[3], entry.solution)
-    and spells_number(cells[4], entry.inputs.target)
-    and spells_number(cells[5], entry.inputs.copper)
-    and spells_side(cells[6], cells[7], cells[8], entry.inputs.above)
-    and spells_side(cells[9], cells[10], cells[11], entry.inputs.below)
+  match entry.key.route {
+    none => cells.size == 12
+      and cells[0] == entry.key.layer
+      and spells_values(cells[1], "", cells[2..], entry)
+    some(route) => cells.size == 15
+      and cells[0] == entry.key.layer
+      and cells[1] == route.class
+      and cells[2] == route.region
+      and spells_values(cells[3], cells[4], cells[5..], entry)
+  }
+}
+
+spec fn spells_values(width: Str, gap: Str, shared: [Str], entry: Entry) -> Bool {
+  shared.size == 10
+    and (if entry.inputs.gap is some(length) { spells_number(gap, length) } else { gap == "" })
+    and spells_solution(width, shared[0], shared[1], entry.solution)
+    and spells_number(shared[2], entry.inputs.target)
+    and spells_number(shared[3], entry.inputs.copper)
+    and spells_side(shared[4], shared[5], shared[6], entry.inputs.above)
+    and spells_side(shared[7], shared[8], shared[9], entry.inputs.below)
 }
 
 // A width is nothing but digits, so it's a whole number.
@@ -188,21 +243,34 @@ fn parse_entry(line: Str) -> Entry? {
   claim if result is some(entry) { spells_entry(line.split(',').list(), entry) }
 
   cells = line.split(',').list()
-  if cells.size != 12 { return none }
+  match cells.size {
+    12 => parse_values(Key { layer: cells[0] }, cells[1], "", cells[2..])
+    15 => {
+      route = Route { class: cells[1], region: cells[2] }
+      parse_values(Key { layer: cells[0], route }, cells[3], cells[4], cells[5..])
+    }
+    else => none
+  }
+}
+
+// `shared` is the cells of the columns that both tables end with.
+fn parse_values(take key: Key, width: Str, gap: Str, shared: [Str]) -> Entry? {
+  require shared.size == 10
 
   inputs = Inputs {
-    target: try Ohms.of(try Thousandths.read(cells[4])),
-    copper: try Micrometers.of(try Thousandths.read(cells[5])),
-    above: try parse_side(cells[6], cells[7], cells[8]),
-    below: try parse_side(cells[9], cells[10], cells[11]),
+    target: try Ohms.of(try Thousandths.read(shared[2])),
+    gap: if gap.is_empty() { none } else { try Micrometers.of(try Thousandths.read(gap)) },
+    copper: try Micrometers.of(try Thousandths.read(shared[3])),
+    above: try parse_side(shared[4], shared[5], shared[6]),
+    below: try parse_side(shared[7], shared[8], shared[9]),
   }
 
   // A line that contradicts itself would hide a missing plane, or report one that's there as
   // missing.
-  solution = try parse_solution(cells[1], cells[2], cells[3])
+  solution = try parse_solution(width, shared[0], shared[1])
   has_plane = inputs.above.plane is not none or inputs.below.plane is not none
   if has_plane == (solution is :no_reference) { return none }
-  Entry { layer: cells[0], inputs, solution }
+  Entry { key, inputs, solution }
 }
 
 fn parse_solution(width: Str, ohms: Str, status: Str) -> Solution? {
