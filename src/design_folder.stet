@@ -76,11 +76,11 @@ fn update_table(folder: io.Folder, path: Str) {
   claim before io.Folder.save(_, name, text, _, is_durable) {
     name == table_path(path)
       and is_durable
-      and any table_update.plan(_, _) returned update { text == update.text }
+      and any table_update.plan returned update { text == update.text }
   }
 
   // The new table is worked out from what the two files hold.
-  claim before table_update.plan(board, old_text) {
+  claim before table_update.plan(board, _, old_text) {
     (any stackup_file.parse(source) returned parsed { parsed == board and was_read(path, source) })
       and (was_read(table_path(path), old_text)
         or (old_text.is_empty() and was_missing(table_path(path))))
@@ -88,14 +88,14 @@ fn update_table(folder: io.Folder, path: Str) {
 
   // Every layer has been logged by then, so that no crash can leave a new width unexplained.
   claim before io.Folder.save(_, _, _, _, _) {
-    any table_update.plan(board, _) returned update {
+    any table_update.plan(board, _, _) returned update {
       every outcome in update.outcomes { log_outcome(outcome, board) returned _ }
     }
   }
 
   // Unless the stackup is gone or there's a failure, the new table is saved or was there already.
   claim if succeeds {
-    was_missing(path) or any table_update.plan(_, old_text) returned update {
+    was_missing(path) or any table_update.plan(_, _, old_text) returned update {
       update.text == old_text or io.Folder.save returned _
     }
   }
@@ -104,7 +104,7 @@ fn update_table(folder: io.Folder, path: Str) {
   source = folder.read(path) catch io.Error { reason: :missing, .. } { return }
   board = stackup_file.parse(source)
   old_text = folder.read(table_path(path)) catch io.Error { reason: :missing, .. } { [] }
-  update = table_update.plan(board, old_text)
+  update = table_update.plan(board, :widths, old_text)
   outcomes = update.outcomes
 
   log_dropped_rows(update.previous, update.unreadable_lines, outcomes)
@@ -136,7 +136,7 @@ fn log_dropped_rows(previous: Table, unreadable_lines: [Int], outcomes: [Outcome
     logging.warn("dropping a line of the table that isn't a row", [("line", "{line}")])
   }
 
-  var awaited = Set.of(outcomes.map(outcome => outcome.signal.name))
+  var awaited = Set.of(outcomes.map(outcome => outcome.run.key.layer))
   for row in previous.rows {
     if not awaited.swap_remove(row.entry.key.layer) {
       logging.info("dropping a row that no signal layer needs", [
@@ -155,7 +155,7 @@ fn log_outcome(outcome: Outcome, board: Stackup) {
   }
 
   solution = outcome.row.entry.solution
-  layer: (LogLine, LogLine) = ("layer", "{outcome.signal.name}")
+  layer: (LogLine, LogLine) = ("layer", "{outcome.run.key.layer}")
   if not outcome.causes.is_empty() { log_solved(outcome, explanation.explain(outcome, board)) }
 
   match solution {
@@ -172,14 +172,14 @@ fn log_outcome(outcome: Outcome, board: Stackup) {
 // `logging.info` would cut a field at 1,000 bytes, and lose the causes after that.
 fn log_solved(outcome: Outcome, because: Str) {
   claim any Log.record(record) returned _ {
-    record.field("layer") == :text(outcome.signal.name)
+    record.field("layer") == :text(outcome.run.key.layer)
       and record.field("because") == :text(because)
   }
 
   trace = outcome.row.entry.solution.trace()
   width: LogLine = if trace is some(found) { "{found.width}" } else { "none" }
   fields = [
-    LogField.text("layer", outcome.signal.name),
+    LogField.text("layer", outcome.run.key.layer),
     LogField.line("width_um", width),
     LogField.text("because", because),
   ]

@@ -1,7 +1,7 @@
 // Words the causes of a recomputation for the log.
 import ./references { Direction }
 import ./revision { Cause, Outcome }
-import ./stackup { Stackup, as_text }
+import ./stackup { Micrometers, Stackup, as_text }
 
 pub fn explain(outcome: Outcome, board: Stackup) -> Text {
   outcome.causes.map(cause => describe(cause, outcome, board)).join("; ")
@@ -23,9 +23,16 @@ fn describe(cause: Cause, outcome: Outcome, board: Stackup) -> Text {
     :er(direction, was, now) =>
       "er {place(direction, outcome)} changed from {as_text(was)} to {as_text(now)}"
     :target(was, now) => "target changed from {as_text(was)} to {as_text(now)} ohm"
+    :gap(was, now) => describe_gap(was, now)
     :copper(was, now) => "copper changed from {as_text(was)} to {as_text(now)} um"
     :minimum(old_width) => "fabricator's minimum is now {as_text(board.minimum_width)} um, and the width was {old_width} um"
   }
+}
+
+fn describe_gap(was: Micrometers?, now: Micrometers?) -> Text {
+  from = was.map(gap => as_text(gap)) else "none"
+  to = now else return "gap changed from {from} um to none"
+  "gap changed from {from} to {as_text(to)} um"
 }
 
 fn place(direction: Direction, outcome: Outcome) -> Text {
@@ -37,7 +44,7 @@ fn place(direction: Direction, outcome: Outcome) -> Text {
 fn plane_name(plane: Text?) -> Text { plane else "none" }
 
 fn split_note(direction: Direction, outcome: Outcome, board: Stackup) -> Text {
-  region = outcome.signal.region
-  names = references.passed_over(board.layers, outcome.at, region, direction)
+  region = outcome.run.region
+  names = references.passed_over(board.layers, outcome.run.at, region, direction)
   if names.is_empty() { "" } else { " (passing over {names.join(" and ")}, split in {region})" }
 }

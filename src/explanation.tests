@@ -1,11 +1,12 @@
-import ./samples { edited, five_layers }
+import ./samples { edited, five_layers, with_classes }
 import ./stackup_file
+import ./width_table { Kind }
 
-// Returns why the first signal layer is solved again when one stackup is saved over another.
-fn why(before: Str, after: Str) -> Text {
-  rows = revision.revise(stackup_file.parse(before), []).map(outcome => outcome.row)
+// Returns why the first row is solved again when one stackup is saved over another.
+fn why(before: Str, after: Str, kind: Kind = :widths) -> Text {
+  rows = revision.revise(stackup_file.parse(before), kind, []).map(outcome => outcome.row)
   board = stackup_file.parse(after)
-  explain(revision.revise(board, rows)[0], board)
+  explain(revision.revise(board, kind, rows)[0], board)
 }
 
 fn why_after(from: Str, to: Str) -> Text { why(five_layers, edited(from, to)) }
@@ -45,7 +46,22 @@ test "the other causes are named too" {
   expect why_after("TOP", "L1") == "no earlier row; plane above is none; plane below is GND"
 }
 
+test "a gap is named when it's changed, gained or lost" {
+  pair = with_classes("class usb target_ohm=90 layers=TOP gap_um=150")
+  single = pair.replace("gap_um=150", "")
+  expect why(pair, pair.replace("gap_um=150", "gap_um=200.5"), :classes)
+    == "gap changed from 150 to 200.5 um"
+  expect why(single, pair, :classes) == "gap changed from none to 150 um"
+  expect why(pair, single, :classes) == "gap changed from 150 um to none"
+}
+
+test "a class's row passes over the planes that are split in its own region" {
+  before = with_classes("class ddr target_ohm=40 layers=TOP regions=rf")
+  expect why(before, before.replace("GND", "GND split=rf"), :classes)
+    .starts_with("plane below changed from GND to PWR (passing over GND, split in rf); ")
+}
+
 test "every cause has words" (cause: Cause) {
   board = stackup_file.parse(five_layers)
-  expect not describe(cause, revision.revise(board, [])[0], board).is_empty()
+  expect not describe(cause, revision.revise(board, :widths, [])[0], board).is_empty()
 }

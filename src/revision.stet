@@ -1,42 +1,61 @@
 // Decides which rows of a table still hold for a stackup, and solves the rest.
 import ./impedance { CrossSection }
 import ./references { Direction, Side }
+import ./runs { Run }
 import ./solver { Solution }
-import ./stackup { Micrometers, Ohms, Permittivity, Signal, Stackup, Thousandths, Width }
-import ./width_table { Entry, Inputs, Key, Row, status_fits_planes }
+import ./stackup { Micrometers, Ohms, Permittivity, Stackup, Thousandths, Width }
+import ./width_table { Entry, Inputs, Key, Kind, Row, status_fits_planes }
 
-// Why a layer was solved.
+// Why a row was solved.
 pub type Cause =
   | no_row
   | plane(direction: Direction, was: Text?, now: Text?)
   | spacing(direction: Direction, was: Thousandths, now: Thousandths)
   | er(direction: Direction, was: Permittivity, now: Permittivity)
   | target(was: Ohms, now: Ohms)
+  | gap(was: Micrometers?, now: Micrometers?)
   | copper(was: Micrometers, now: Micrometers)
   | minimum(old_width: Width)
 
-// The row for the signal layer at position `at`. It has no causes if it was kept.
-pub data Outcome { at: Size, signal: Signal, row: Row, causes: List<Cause> }
+// A run's row. It has no causes if it was kept.
+pub data Outcome { run: Run, row: Row, causes: List<Cause> }
 
-// Returns an outcome for each signal layer, from the top down.
-pub fn revise(board: Stackup, previous: [Row]) -> List<Outcome> {
-  claim result.map(outcome => Int(outcome.at))
-    == range_list(0, board.layers.size).filter(at => board.layers[at] is :signal(_))
+// Returns an outcome for each run that the table needs, in the table's order.
+pub fn revise(board: Stackup, kind: Kind, previous: [Row]) -> List<Outcome> {
+  claim result.map(outcome => outcome.run) == runs.list(board, kind)
   claim every outcome in result { follows_rules(outcome, board, previous) }
 
+  positions = first_positions(previous)
   var outcomes = List<Outcome>()
-  for at, layer in board.layers {
-    if layer is :signal(signal) { outcomes.push(revise_layer(board, at, signal, previous)) }
+  for run in runs.list(board, kind) {
+    old_row: Row? = if positions.get(run.key) is some(at) { previous[at] } else { none }
+    outcomes.push(revise_run(board, run, old_row))
   }
 
   outcomes
 }
 
+// A class table can be too long to search once for each of its rows.
+fn first_positions(rows: [Row]) -> Map<Key, Size> {
+  claim every key: Key {
+    result.get(key) == rows.find_where(row => row.entry.key == key)
+  }
+
+  var positions = Map<Key, Size>()
+  for at, row in rows {
+    if not positions.has(row.entry.key) { positions[row.entry.key] = at }
+  }
+
+  positions
+}
+
 pub spec fn follows_rules(outcome: Outcome, board: Stackup, previous: [Row]) -> Bool {
-  old_row = previous.first_where(row => row.entry.key.layer == outcome.signal.name)
-  outcome.at < board.layers.size
-    and board.layers[outcome.at] == :signal(outcome.signal)
-    and describes_layer(outcome.row.entry, board, outcome.at, outcome.signal)
+  follows_from(outcome, board, previous.first_where(row => row.entry.key == outcome.run.key))
+}
+
+spec fn follows_from(outcome: Outcome, board: Stackup, old_row: Row?) -> Bool {
+  outcome.run.at < board.layers.size
+    and describes_run(outcome.row.entry, board, outcome.run)
     and status_fits_planes(outcome.row.entry)
     and can_be_made(outcome.row.entry.solution, board)
     and is_kept_or_explained(outcome, board, old_row)
@@ -48,12 +67,13 @@ pub spec fn follows_rules(outcome: Outcome, board: Stackup, previous: [Row]) -> 
 }
 
 // No row is left over from a different geometry.
-spec fn describes_layer(entry: Entry, board: Stackup, at: Size, signal: Signal) -> Bool {
-  entry.key.layer == signal.name
-    and entry.inputs.target == signal.target
-    and entry.inputs.copper == signal.copper
-    and entry.inputs.above == references.side(board.layers, at, signal.region, :above)
-    and entry.inputs.below == references.side(board.layers, at, signal.region, :below)
+spec fn describes_run(entry: Entry, board: Stackup, run: Run) -> Bool {
+  entry.key == run.key
+    and entry.inputs.target == run.target
+    and entry.inputs.gap == run.gap
+    and entry.inputs.copper == run.copper
+    and entry.inputs.above == references.side(board.layers, run.at, run.region, :above)
+    and entry.inputs.below == references.side(board.layers, run.at, run.region, :below)
 }
 
 // No width is below the fabricator's minimum.
@@ -76,7 +96,7 @@ spec fn is_kept_or_explained(outcome: Outcome, board: Stackup, previous: Row?) -
   } else {
     not outcome.causes.is_empty()
       and outcome.row
-        == solve_row(outcome.signal.name, outcome.row.entry.inputs, board.narrowest_width())
+        == solve_row(outcome.run.key, outcome.row.entry.inputs, board.narrowest_width())
   }
 }
 
@@ -102,6 +122,7 @@ spec fn has_happened(cause: Cause, entry: Entry, inputs: Inputs, narrowest: Widt
       and was == side_of(entry.inputs, direction).er
       and now == side_of(inputs, direction).er
     :target(was, now) => was != now and was == entry.inputs.target and now == inputs.target
+    :gap(was, now) => was != now and was == entry.inputs.gap and now == inputs.gap
     :copper(was, now) => was != now and was == entry.inputs.copper and now == inputs.copper
     :minimum(width) => (entry.solution is :on_target(free)
         and free.width == width
@@ -117,30 +138,25 @@ spec fn side_of(inputs: Inputs, direction: Direction) -> Side {
   }
 }
 
-fn revise_layer(board: Stackup, at: Size, signal: Signal, previous: [Row]) -> Outcome {
-  require at < board.layers.size
-  proved require board.layers[at] == :signal(signal)
-  claim result.at == at and follows_rules(result, board, previous)
+fn revise_run(board: Stackup, run: Run, old_row: Row?) -> Outcome {
+  require run.at < board.layers.size
+  claim result.run == run and follows_from(result, board, old_row)
 
   inputs = Inputs {
-    target: signal.target,
-    copper: signal.copper,
-    above: references.side(board.layers, at, signal.region, :above),
-    below: references.side(board.layers, at, signal.region, :below),
+    target: run.target,
+    gap: run.gap,
+    copper: run.copper,
+    above: references.side(board.layers, run.at, run.region, :above),
+    below: references.side(board.layers, run.at, run.region, :below),
   }
 
   narrowest = board.narrowest_width()
-  row = previous.first_where(each_row => each_row.entry.key.layer == signal.name)
-    else return Outcome {
-      at,
-      signal,
-      row: solve_row(signal.name, inputs, narrowest),
-      causes: [:no_row],
-    }
+  row = old_row
+    else return Outcome { run, row: solve_row(run.key, inputs, narrowest), causes: [:no_row] }
 
   causes = causes_to_solve(row.entry, inputs, narrowest)
-  if causes.is_empty() { return Outcome { at, signal, row, causes } }
-  Outcome { at, signal, row: solve_row(signal.name, inputs, narrowest), causes }
+  if causes.is_empty() { return Outcome { run, row, causes } }
+  Outcome { run, row: solve_row(run.key, inputs, narrowest), causes }
 }
 
 fn causes_to_solve(entry: Entry, now: Inputs, narrowest: Width) -> List<Cause> {
@@ -150,6 +166,7 @@ fn causes_to_solve(entry: Entry, now: Inputs, narrowest: Width) -> List<Cause> {
   var causes =
     side_changes(:above, was.above, now.above) + side_changes(:below, was.below, now.below)
   if was.target != now.target { causes.push(:target(was.target, now.target)) }
+  if was.gap != now.gap { causes.push(:gap(was.gap, now.gap)) }
   if was.copper != now.copper { causes.push(:copper(was.copper, now.copper)) }
   match entry.solution {
     :on_target(trace) => if trace.width < narrowest { causes.push(:minimum(trace.width)) }
@@ -170,17 +187,19 @@ fn side_changes(direction: Direction, was: Side, now: Side) -> List<Cause> {
   causes
 }
 
-fn solve_row(layer: Str, inputs: Inputs, narrowest: Width) -> Row {
+fn solve_row(key: Key, inputs: Inputs, narrowest: Width) -> Row {
   // The row's width is solved from the very inputs that it records.
-  claim result.entry.key.layer == layer and result.entry.inputs == inputs
-  claim if CrossSection.of(inputs.copper, inputs.above, inputs.below) is some(section) {
+  claim result.entry.key == key and result.entry.inputs == inputs
+  claim if CrossSection.of(inputs.copper, inputs.above, inputs.below, inputs.gap) is some(section) {
     result.entry.solution == solver.solve(section, inputs.target, narrowest)
   }
 
-  solution: Solution = match CrossSection.of(inputs.copper, inputs.above, inputs.below) {
+  solution: Solution = match CrossSection.of(
+    inputs.copper, inputs.above, inputs.below, inputs.gap,
+  ) {
     some(section) => solver.solve(section, inputs.target, narrowest)
     none => :no_reference
   }
 
-  Row.new(Entry { key: Key { layer }, inputs, solution })
+  Row.new(Entry { key, inputs, solution })
 }

@@ -1,16 +1,16 @@
-import ./samples { edited, five_layers }
-import ./stackup { Dielectric, Layer, Plane }
+import ./samples { edited, five_layers, with_classes }
+import ./stackup { Dielectric, Layer, Plane, Signal }
 import ./stackup_file
 
 fn fresh_rows(text: Str) -> List<Row> {
-  revise(stackup_file.parse(text), []).map(outcome => outcome.row)
+  revise(stackup_file.parse(text), :widths, []).map(outcome => outcome.row)
 }
 
 // Returns the layers that are solved again when one stackup is saved over another.
 fn solved(before: Str, after: Str) -> Text {
-  revise(stackup_file.parse(after), fresh_rows(before))
+  revise(stackup_file.parse(after), :widths, fresh_rows(before))
     .filter(outcome => not outcome.causes.is_empty())
-    .map(outcome => outcome.signal.name)
+    .map(outcome => outcome.run.key.layer)
     .join(" ")
 }
 
@@ -72,7 +72,8 @@ test "a minimum that is the nearest width anyway doesn't hold the row" {
 test "a row that's kept isn't solved or spelled again" {
   line = "TOP,0999,1.0,ok,50.00,35,,0,1,GND,100,4.20"
   by_hand = Row.parse(line, :widths) else panic("that's a row")
-  expect revise(stackup_file.parse(edited("er=4.1", "er=3.7")), [by_hand])[0].row.line == line
+  expect revise(stackup_file.parse(edited("er=4.1", "er=3.7")), :widths, [by_hand])[0].row.line
+    == line
 }
 
 test "a layer with no unbroken plane has no width" {
@@ -115,8 +116,8 @@ test "after any edits, the rows are those of a fresh start" (
   for (position, copper, minimum) in edits {
     if position < coppers.size { coppers[position] = copper } else { coppers.push(copper) }
     board = board_of(minimum, coppers)
-    rows = revise(board, rows).map(outcome => outcome.row)
-    expect rows == revise(board, []).map(outcome => outcome.row)
+    rows = revise(board, :widths, rows).map(outcome => outcome.row)
+    expect rows == revise(board, :widths, []).map(outcome => outcome.row)
   }
 }
 
@@ -129,16 +130,32 @@ test "a new minimum rewrites a row only to change its width" (
 ) {
   var board = stackup_file.parse(edited("thickness_um=100", "thickness_um={thickness}"))
   board.minimum_width = 1
-  var row = revise(board, [])[0].row
+  var row = revise(board, :widths, [])[0].row
   best = row.entry.solution.trace()?.width else panic("TOP has a plane")
 
   for offset in offsets {
     board.minimum_width = Micrometers.units(1000 * (best + offset))
-    next = revise(board, [row])[0].row
+    next = revise(board, :widths, [row])[0].row
     (was, now) = (row.entry.solution.trace()?.width, next.entry.solution.trace()?.width)
     expect now == max(best, best + offset) and (next == row) == (now == was)
     expect (next.entry.solution is :at_minimum(_)) == (offset > 0)
-    expect next == revise(board, [])[0].row
+    expect next == revise(board, :widths, [])[0].row
     row = next
   }
+}
+
+test "a single-trace class gets what its layer would, with that target and region" (target: Ohms) {
+  text = edited("GND", each("GND", "GND split=rf")).replace("PWR", each("PWR", "PWR split=rf"))
+  as_layer = text.replace("target_ohm=50 region=cpu", "target_ohm={target} region=rf")
+  as_class = text.replace("end", "class a target_ohm={target} layers=TOP regions=rf\nend")
+  row = revise(stackup_file.parse(as_class), :classes, [])[0].row
+  expect Entry { ..row.entry, key: Key { layer: "TOP" } } == fresh_rows(as_layer)[0].entry
+}
+
+test "of two class rows with the same names, the first counts" {
+  board = stackup_file.parse(with_classes("class a target_ohm=50 layers=TOP"))
+  rows = [
+    "TOP,b,cpu,901", "TOP,a,rf,902", "IN1,a,cpu,903", "TOP,a,cpu,904", "TOP,a,cpu,905",
+  ].filter_map(start => Row.parse("{start},,50,ok,50,35,,0,1,GND,100,4.2", :classes))
+  expect revise(board, :classes, rows).map(outcome => outcome.row) == [rows[3]]
 }

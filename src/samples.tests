@@ -19,3 +19,5 @@ pub fn edited(from: Str, to: Str) -> Text {
   if not five_layers.contains(from) { panic("the sample has no {from}") }
   five_layers.replace(from, to)
 }
+
+pub fn with_classes(lines: Str) -> Text { edited("end", "{lines}\nend") }

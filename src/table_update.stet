@@ -1,8 +1,9 @@
 // Goes from the text of the old table to the text of the new one.
 import ./revision { Outcome, follows_rules }
+import ./runs
 import ./stackup { Stackup }
 import ./text_lines { lines_of }
-import ./width_table { Table, is_written_as, lines_after_mark }
+import ./width_table { Kind, Table, is_written_as, lines_after_mark }
 
 pub data Update {
   previous: Table,
@@ -11,16 +12,15 @@ pub data Update {
   text: Text,
 }
 
-pub fn plan(board: Stackup, old_text: [u8]) -> Update {
-  // The rules are applied to the rows that the old file has, for each signal layer in order.
+pub fn plan(board: Stackup, kind: Kind, old_text: [u8]) -> Update {
+  // The rules are applied to the rows that the old file has, for each run in order.
   claim if succeeds {
-    result.previous == Table.parse(old_text, :widths).0
-      and result.outcomes.map(outcome => Int(outcome.at))
-        == range_list(0, board.layers.size).filter(at => board.layers[at] is :signal(_))
+    result.previous == Table.parse(old_text, kind).0
+      and result.outcomes.map(outcome => outcome.run) == runs.list(board, kind)
       and every outcome in result.outcomes { follows_rules(outcome, board, result.previous.rows) }
   }
 
-  // The new file is the header and those layers' rows, and nothing else.
+  // The new file is the header and those runs' rows, and nothing else.
   claim if succeeds {
     is_written_as(
       Table { ..result.previous, rows: result.outcomes.map(outcome => outcome.row) },
@@ -28,7 +28,7 @@ pub fn plan(board: Stackup, old_text: [u8]) -> Update {
     )
   }
 
-  // A layer that isn't solved has the very line that it had in the old file, ending and all. Only
+  // A run that isn't solved has the very line that it had in the old file, ending and all. Only
   // a line that had no ending can gain one.
   claim if succeeds {
     every at, outcome in result.outcomes {
@@ -40,10 +40,10 @@ pub fn plan(board: Stackup, old_text: [u8]) -> Update {
   }
 
   // It only refuses a file that isn't a table.
-  claim fails == (Table.parse(old_text, :widths) fails _)
+  claim fails == (Table.parse(old_text, kind) fails _)
 
-  (previous, unreadable_lines) = Table.parse(old_text, :widths)
-  outcomes = revision.revise(board, previous.rows)
+  (previous, unreadable_lines) = Table.parse(old_text, kind)
+  outcomes = revision.revise(board, kind, previous.rows)
   text = Table { ..previous, rows: outcomes.map(outcome => outcome.row) }.text()
   Update { previous, unreadable_lines, outcomes, text }
 }
