@@ -1,15 +1,15 @@
 // stackup-watch FOLDER
 //
-// Keeps a table of trace widths beside each stackup file in a design folder.
+// Keeps tables of trace widths beside each stackup file in a design folder.
 import cli
 import io
 import ./design_folder
 import ./watcher
 
 // Nothing else in the program changes a file.
-claim never uses files except [files.read, io.Folder.open_to_edit, design_folder.update_table]
+claim never uses files except [files.read, io.Folder.open_to_edit, design_folder.update_tables]
 
-// Keeps NAME.widths.csv up to date beside each NAME.stackup in a folder and its subfolders.
+// Keeps NAME.widths.csv and NAME.classes.csv up to date beside each NAME.stackup in a folder tree.
 data Options {
   folder: cli.File,  // the design folder
 }

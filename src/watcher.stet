@@ -1,4 +1,4 @@
-// The event loop, which refreshes each stackup's table soon after that stackup is saved.
+// The event loop, which refreshes each stackup's tables soon after that stackup is saved.
 import file_details
 import file_watch
 import io

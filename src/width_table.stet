@@ -119,6 +119,10 @@ pub fn Table.parse(text: [u8], kind: Kind) -> (Table, List<Int>) {
   (table, unreadable)
 }
 
+pub fn has_header(text: [u8], kind: Kind) -> Bool {
+  lines_after_mark(text).first() is some(line) and is_header(line, kind)
+}
+
 fn is_header(line: [u8], kind: Kind) -> Bool {
   spec names = header(kind)
   claim result == (line == names or line == names + "\n" or line == names + "\r\n")

@@ -1,0 +1,230 @@
+// The class table from end to end: its rows, its log, and trouble with its file.
+import file_details
+import io
+import system { FakeDisk, FakeLog }
+import ./design_folder
+import ./samples { six_layers }
+
+with Fs, Disk, FileInfo, FileControl = FakeDisk.new(), Log = FakeLog.new()
+
+const header = "layer,class,region,width_um,gap_um,impedance_ohm,status,target_ohm,copper_um,"
+  + "plane_above,spacing_above_um,er_above,plane_below,spacing_below_um,er_below"
+
+const ddr = "class ddr target_ohm=40 layers=IN1,TOP regions=cpu,rf\n"
+const usb = "class usb target_ohm=90 gap_um=150 layers=TOP,IN1,BOTTOM\n"
+const with_ddr = six_layers.replace("end", ddr + "end")
+const with_both = six_layers.replace("end", ddr + usb + "end")
+
+const widths_path = "design/board.widths.csv"
+const classes_path = "design/board.classes.csv"
+
+fn widths() -> Text { io.read_text(widths_path) }
+fn classes() -> Text { io.read_text(classes_path) }
+fn rows() -> List<Text> { classes().lines()[1..].map(line => "{line}") }
+fn cell(row: Str, at: Size) -> Text { row.split(',').list()[at] }
+fn names(row: Str) -> Text { row.split(',').list()[..3].join(",") }
+fn width(row: Str) -> Int { cell(row, 3).to_int() else panic("the row has a width") }
+
+// Saves the stackup and refreshes its tables. The log then has only what that refresh wrote.
+fn save(stackup: Str, name: Str = "board.stackup") {
+  io.make_folders("design")
+  io.save("design/{name}", stackup)
+  Log.lines.clear()
+  expect design_folder.refresh("design", name) == :finished
+}
+
+// Also checks the counts in the log's last line, and that the classes leave the width table alone.
+fn save_expecting(stackup: Str, counts: Str) {
+  save(stackup.replace("class ", "# "), "plain.stackup")
+  save(stackup)
+  expect widths() == io.read_text("design/plain.widths.csv")
+  expect Log.lines.last() == "info: the table is up to date {counts} file=\"board.stackup\""
+  expect logged("up to date").size == 1 and logged("error").is_empty()
+}
+
+fn logged(words: Str) -> List<Text> { Log.lines.filter(line => line.contains(words)) }
+
+test "a board has no class table until it has a class" {
+  save_expecting(six_layers, "solved=3 kept=0")
+  expect not io.exists(classes_path)
+
+  save_expecting(with_ddr, "solved=4 kept=3")
+  expect classes().lines() == [
+    header,
+    "TOP,ddr,cpu,235,,40,ok,40,35,,20,3.5,GND1,100,4.1",
+    "TOP,ddr,rf,235,,40,ok,40,35,,20,3.5,GND1,100,4.1",
+    "IN1,ddr,cpu,383,,40.01,ok,40,17.5,GND1,200,4.4,GND2,1017.5,4.338",
+    "IN1,ddr,rf,299,,40,ok,40,17.5,GND1,200,4.4,PWR,300,4.2",
+  ]
+
+  expect Log.lines[1]
+    == `info: solved layer="TOP" class="ddr" region="rf" width_um=235 because="no earlier row; `
+      + `plane above is none; plane below is GND1" file="board.stackup"`
+}
+
+test "a pair's widths are near a field solver's, and swapping two classes only moves rows" {
+  save(with_ddr)
+  save_expecting(with_both, "solved=3 kept=7")
+  before = rows()
+  for (at, place, low, high) in [
+    (2, "TOP,usb,rf", 113, 149),
+    (5, "IN1,usb,cpu", 145, 197),
+    (6, "BOTTOM,usb,cpu", 150, 186),
+  ] {
+    row = before[at]
+    expect names(row) == place and low <= width(row) <= high
+    expect cell(row, 4) == "150" and cell(row, 6) == "ok"
+  }
+
+  save_expecting(with_both.replace(ddr + usb, usb + ddr), "solved=0 kept=10")
+  expect rows() == [2, 0, 1, 5, 3, 4, 6].map(at => before[at])
+}
+
+test "a split reaches the rows in its region, and those with no plane left lose their widths" {
+  save(with_both)
+  split = with_both.replace("GND1", "GND1 split=rf")
+  save_expecting(split, "solved=4 kept=6")
+  expect logged("passing over GND1, split in rf").map(line => copy line.cut_text(" width_um").0)
+    == [
+      `info: solved layer="TOP"`,
+      `info: solved layer="TOP" class="ddr" region="rf"`,
+      `info: solved layer="TOP" class="usb" region="rf"`,
+      `info: solved layer="IN1" class="ddr" region="rf"`,
+    ]
+
+  expect rows()[1] == "TOP,ddr,rf,1699,,40.01,ok,40,35,,20,3.5,PWR,635,4.247"
+  expect rows()[4] == "IN1,ddr,rf,689,,40,ok,40,17.5,,320,4.235,PWR,300,4.2"
+
+  save_expecting(
+    split.replace("split=cpu", "split=cpu,rf").replace("GND2", "GND2 split=rf"),
+    "solved=4 kept=6",
+  )
+  expect rows().filter_map(row => if row.cut_text(",no_reference") is (start, some(_)) {
+    copy start
+  } else {
+    none
+  }) == ["TOP,ddr,rf,,,", "TOP,usb,rf,,150,", "IN1,ddr,rf,,,"]
+
+  for (layer, class) in [("TOP", "ddr"), ("TOP", "usb"), ("IN1", "ddr")] {
+    expect logged(
+      "warn: there's no unbroken plane on either side layer=\"{layer}\" class=\"{class}\" region=\"rf\""
+    ).size == 1
+  }
+}
+
+test "a wider gap widens just its own rows, and a class with no regions follows its layer's" {
+  save(with_both)
+  before = rows()
+  wider = with_both.replace("gap_um=150", "gap_um=200")
+  save_expecting(wider, "solved=3 kept=7")
+  after = rows()
+  expect [2, 5, 6].all(at => width(after[at]) > width(before[at]))
+  expect logged(`because="gap changed from 150 to 200 um"`).size == 3
+
+  save_expecting(
+    wider.replace("target_ohm=50 region=cpu", "target_ohm=50 region=rf"),
+    "solved=2 kept=8",
+  )
+  expect names(rows()[5]) == "IN1,usb,rf"
+    and rows()[..5] == after[..5]
+    and rows()[6..] == after[6..]
+  expect logged(
+    `dropping a row that no signal layer needs layer="IN1" class="usb" region="cpu"`
+  ).size == 1
+}
+
+test "a higher minimum holds the class rows below it, and lowering it again restores them" {
+  save(with_both)
+  before = (widths(), classes())
+  save_expecting(with_both.replace("=75", "=240"), "solved=7 kept=3")
+  for row in rows() {
+    is_held = not row.starts_with("IN1,ddr")
+    expect (width(row) == 240) == is_held and (cell(row, 6) == "at_minimum") == is_held
+    warning = "minimum layer=\"{cell(row, 0)}\" class=\"{cell(row, 1)}\" region=\"{cell(row, 2)}\" impedance_ohm="
+    expect logged(warning).size == if is_held { 1 } else { 0 }
+  }
+
+  save_expecting(with_both, "solved=7 kept=3")
+  expect (widths(), classes()) == before
+}
+
+test "a mistake on a class's line changes neither table" {
+  save(with_both)
+  limited = with_both.replace("=75", "=75 min_gap_um=150")
+  save_expecting(limited, "solved=0 kept=10")
+  before = (widths(), classes())
+  (from, to) = each(
+    ("min_gap_um=150", "min_gap_um=150.001"),
+    (" gap_um=150", " gap_um=0"),
+    ("layers=TOP,IN1,BOTTOM", "layers=GND1"),
+    ("layers=TOP,IN1,BOTTOM", "layers=TOP,TOP"),
+    ("class usb", "class usb regions=io"),
+    ("class usb", "class ddr"),
+  )
+
+  // The thicker sheet would have changed both.
+  save(limited.replace(from, to).replace("thickness_um=200", "thickness_um=210"))
+  expect Log.lines is [line]
+    and line.starts_with("error: the stackup has a mistake")
+    and line.contains("line=17 ")
+  expect (widths(), classes()) == before
+}
+
+test "with no classes left, only the header stays, as it was written" {
+  save(with_both)
+  (mark, ending) = (each("", "\u{feff}"), each("\n", "\r\n"))
+  io.save(classes_path, mark + classes().replace("\n", ending))
+  save_expecting(six_layers, "solved=0 kept=3")
+  expect classes() == "{mark}{header}{ending}" and logged("dropping a row").size == 7
+}
+
+test "someone else's file is only an error once there's a class, and doesn't stop the width table" {
+  save(six_layers)
+  io.save(classes_path, "net,class\n")
+  save_expecting(six_layers, "solved=0 kept=3")
+
+  save(with_ddr.replace("target_ohm=55", "target_ohm=40"))
+  expect logged("error") is [line] and line.contains(`table="board.classes.csv"`)
+  expect classes() == "net,class\n" and widths().contains("BOTTOM,260,")
+  expect logged("up to date").is_empty()
+}
+
+test "a link or a folder in one table's place doesn't stop the other" {
+  save(with_both)
+  (blocked, free) = each(("widths", "classes"), ("classes", "widths"))
+  io.rename("design/board.{blocked}.csv", "design/other")
+  other = io.read("design/other")
+  if each(false, true) {
+    file_details.make_symlink("other", "design/board.{blocked}.csv")
+  } else {
+    io.make_folders("design/board.{blocked}.csv")
+  }
+
+  save(with_both.replace("thickness_um=200", "thickness_um=210"))
+  expect logged("error") is [line] and line.contains("board.{blocked}.csv")
+  expect io.read_text("design/board.{free}.csv").contains("GND1,210,")
+    and io.read("design/other") == other
+  expect logged("up to date").is_empty()
+}
+
+test "with no classes, an empty file, a link or a folder of that name is passed over silently" {
+  save(with_both)
+  io.rename(classes_path, "design/other")
+  other = io.read("design/other")
+  place = each("empty", "link", "folder")
+  if place == "empty" { io.save(classes_path, "") }
+  if place == "link" { file_details.make_symlink("other", classes_path) }
+  if place == "folder" { io.make_folders(classes_path) }
+
+  save_expecting(six_layers, "solved=0 kept=3")
+  expect Log.lines.size == 1 and io.read("design/other") == other
+  if place == "empty" { expect classes() == "" }
+}
+
+test "a damaged class row is solved again, and one that's edited by hand is kept" {
+  save(with_both)
+  by_hand = classes().replace("TOP,ddr,rf,235,", "TOP,ddr,rf,0999,").replace("4.2\n", "4.2\r\n")
+  io.save(classes_path, by_hand.bytes.replace("TOP,ddr,cpu", [0xb5]))
+  save_expecting(with_both, "solved=1 kept=9")
+  expect classes() == by_hand and logged(`isn't a row line=2 table="board.classes.csv"`).size == 1
+}
