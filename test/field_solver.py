@@ -5,13 +5,15 @@ The solver shares no formula with the program, and models each sheet of dielectr
 """
 import csv
 import math
+import multiprocessing
 import os
 import subprocess
 
 TOLERANCE = 0.02
 
 # Each board has one trace: its target, its copper, what's below it and what's above it. A side
-# lists (thickness, er) sheets from the trace outward, and ends in PLANE if there's one there.
+# lists (thickness, er) sheets from the trace outward, and ends in PLANE if there's one there. A
+# pair's board also has its gap.
 PLANE = "plane"
 BOARDS = {
     "bare": (50, 35, [(100, 4.2), PLANE], []),
@@ -25,17 +27,25 @@ BOARDS = {
     "hybrid": (50, 18, [(100, 3.0), PLANE], [(400, 4.5), PLANE]),
     "far_plane": (50, 18, [(200, 4.4), PLANE], [(300, 4.2), (700, 4.4), PLANE]),
     "wide": (25, 18, [(100, 4.2), PLANE], [(600, 4.2), PLANE]),
+    "bare_pair": (90, 35, [(100, 4.1), PLANE], [], 150),
+    "thick_pair": (100, 35, [(1600, 4.4), PLANE], [], 200),
+    "masked_pair": (80, 35, [(100, 4.1), PLANE], [(20, 3.5)], 75),
+    "buried_pair": (120, 18, [(200, 4.4), PLANE], [(100, 4.1), (20, 3.5)], 500),
+    "centered_pair": (100, 18, [(200, 4.2), PLANE], [(200, 4.2), PLANE], 125),
+    "far_plane_pair": (90, 18, [(200, 4.4), PLANE], [(300, 4.2), (700, 4.4), PLANE], 150),
 }
 
 # The formulas take each side for one material, so they're further off where its sheets differ.
-# This is the board that README.md quotes, with its distance from the target in percent.
+# These are the boards that README.md quotes, each with its distance from the target in percent.
 KNOWN_ERRORS = {
     "mixed": (5.5, (75, 18, [(508, 4.4), (254, 2.2), PLANE],
                     [(127, 4.6), (127, 3.48), (75, 4.4), PLANE])),
+    "low_er_near_pair": (10.2, (100, 18, [(100, 2.2), (710, 4.4), PLANE], [], 150)),
+    "low_er_far_pair": (5.0, (100, 18, [(710, 4.4), (100, 2.2), PLANE], [], 150)),
 }
 
 
-def stackup(target, copper, below, above):
+def stackup(target, copper, below, above, gap=None):
     def lines(side, plane_name):
         return [
             f"plane {plane_name} copper_um=18" if part == PLANE
@@ -49,6 +59,7 @@ def stackup(target, copper, below, above):
         *reversed(lines(above, "UPPER")),
         f"signal TRACE copper_um={copper} target_ohm={target} region=all",
         *lines(below, "LOWER"),
+        f"class pair target_ohm={target} gap_um={gap} layers=TRACE" if gap else "",
         "end",
     ])
 
@@ -69,7 +80,8 @@ def grid(marks, finest):
 
 
 def capacitance(xs, ys, er_at, fixed_volts):
-    """Solves Laplace's equation on the right half of the section, and returns C over epsilon 0."""
+    """Solves Laplace's equation on the right half of the section, and returns the whole one's C
+    over epsilon 0."""
     band = len(xs)
     links = []
     for j in range(len(ys) - 1):
@@ -108,12 +120,13 @@ def capacitance(xs, ys, er_at, fixed_volts):
     return 2 * sum(weight * (volts[a] - volts[b]) ** 2 for a, b, weight in links)
 
 
-def impedance(width, copper, below, above):
+def impedance(width, copper, below, above, gap=None):
+    """With a gap, returns the differential impedance of a pair."""
     # From the lower plane upward. The trace is sunk in the sheet above it, or is in the air.
     lower = below[-2::-1]
     upper = [part for part in above if part != PLANE]
     height = sum(thickness for thickness, _ in lower)
-    far = 15 * (height + width)
+    far = 15 * (height + width + (gap or 0))
     sheets = lower + [(copper, upper[0][1] if upper else 1)] + upper
     if PLANE not in above:
         sheets.append((far, 1))
@@ -122,19 +135,24 @@ def impedance(width, copper, below, above):
     for thickness, _ in sheets:
         marks.append(marks[-1] + thickness)
     finest = min(width, copper) / 15
-    xs, ys = grid([0, width / 2, width / 2 + far], finest), grid(marks, finest)
+    left, right = (gap / 2, gap / 2 + width) if gap else (0, width / 2)
+    xs, ys = grid(sorted({0, left, right, right + far}), finest), grid(marks, finest)
 
     def er_at(y):
         return next(er for (_, er), top in zip(sheets, marks[1:]) if y < top)
 
     def fixed_volts(x, y):
-        if x <= width / 2 and height <= y <= height + copper:
+        if left <= x <= right and height <= y <= height + copper:
             return 1.0
+        if gap and x == 0:
+            return 0.0  # This is midway between two opposite voltages.
         return 0.0 if y == 0 or (y == ys[-1] and PLANE in above) else None
 
     loaded = capacitance(xs, ys, er_at, fixed_volts)
     in_air = capacitance(xs, ys, lambda y: 1, fixed_volts)
-    return 376.730 / math.sqrt(loaded * in_air)
+
+    # A pair's two traces were counted side by side, but a differential signal sees them in series.
+    return (4 if gap else 1) * 376.730 / math.sqrt(loaded * in_air)
 
 
 def written_rows(boards):
@@ -156,8 +174,9 @@ def written_rows(boards):
         watcher.wait()
 
     rows = {}
-    for name in boards:
-        with open(f"design/{name}.widths.csv") as file:
+    for name, board in boards.items():
+        kind = "classes" if len(board) == 5 else "widths"
+        with open(f"design/{name}.{kind}.csv") as file:
             [rows[name]] = csv.DictReader(file)
     return rows
 
@@ -171,8 +190,11 @@ def error(board, row):
 
 def main():
     boards = BOARDS | {name: board for name, (_, board) in KNOWN_ERRORS.items()}
-    for name, row in written_rows(boards).items():
-        off = error(boards[name], row)
+    rows = written_rows(boards)
+    with multiprocessing.Pool() as pool:
+        errors = pool.starmap(error, zip(boards.values(), rows.values()), chunksize=1)
+
+    for (name, row), off in zip(rows.items(), errors):
         print(f"{name}: {row['width_um']} um is {off:+.1%} off")
         if name in KNOWN_ERRORS:
             assert round(100 * abs(off), 1) == KNOWN_ERRORS[name][0]
