@@ -1,4 +1,4 @@
-// Edits a board and its table at random, and compares the files and the log with a plain model.
+// Edits a board and its tables at random, and compares the files and the log with a plain model.
 // The model takes only widths and statuses from the program, and shares no code with it.
 import io
 import system { FakeDisk, FakeLog }
@@ -21,15 +21,43 @@ data Copper {
   er: Choice,
 }
 
-data Board { minimum: Int = 60, coppers: List<(Text, Copper)> = [] }
+// A class runs on the signal layers, apart from every third copper layer from `skipped` on.
+data Class { target: Choice, gap: Choice, skipped: Choice, regions: Choice }
+
+data Board {
+  minimum: Int = 60,
+  coppers: List<(Text, Copper)> = [],
+  classes: List<(Text, Class)> = [],
+}
 
 fn Copper.copper_um(self) -> Int { [18, 35, 70][@weight] }
 fn Copper.target_ohm(self) -> Int { [40, 50, 75][@target] }
 fn Copper.sheet_um(self) -> Int { [100, 200, 300][@sheet] }
 fn Copper.er_tenths(self) -> Int { [33, 40, 47][@er] }
 
+fn Class.target_ohm(self) -> Int { [50, 90, 100][@target] }
+fn Class.gap_um(self) -> Str { ["", "100", "250"][@gap] }
+fn Class.listed_regions(self) -> Str { ["", "R2,R0", "R0,R1,R2"][@regions] }
+
+fn Class.runs_on(self, at: Int, copper: Copper) -> Bool {
+  not copper.is_plane and at % 3 != @skipped
+}
+
 fn Board.text(self) -> Text {
   var text = "fabricator min_width_um={@minimum}\nregions R0 R1 R2\n"
+  for (name, class) in @classes {
+    var layers = List<Text>()
+    for at, (layer, it) in reverse @coppers {
+      if class.runs_on(at, it) { layers.push(layer) }
+    }
+
+    if layers.is_empty() { continue }
+    text.add("class {name} target_ohm={class.target_ohm()} layers={layers.join(",")}")
+    if class.gap > 0 { text.add(" gap_um={class.gap_um()}") }
+    if class.regions > 0 { text.add(" regions={class.listed_regions()}") }
+    text.add("\n")
+  }
+
   for (name, it) in @coppers {
     text.add("dielectric thickness_um={it.sheet_um()} er={F64(it.er_tenths()) / 10.0}\n")
     text.add(
@@ -44,20 +72,61 @@ fn Board.text(self) -> Text {
   text + "end\n"
 }
 
+// A row that a table should have. `names` is its first cells, and `fields` is how the log names it.
+data Wanted { names: Text, fields: Text, at: Int, region: Text, target: Int, gap: Text }
+
+fn Board.layer_rows(self) -> List<Wanted> {
+  var rows = List<Wanted>()
+  for at, (name, it) in @coppers {
+    if it.is_plane { continue }
+    rows.push(Wanted {
+      names: name,
+      fields: "layer=\"{name}\"",
+      at,
+      region: "R{it.region}",
+      target: it.target_ohm(),
+      gap: "",
+    })
+  }
+
+  rows
+}
+
+fn Board.class_rows(self) -> List<Wanted> {
+  var rows = List<Wanted>()
+  for layer in @layer_rows() {
+    for (name, class) in @classes {
+      if not class.runs_on(layer.at, @coppers[layer.at].1) { continue }
+      regions = or_word(class.listed_regions(), layer.region)
+      for region in regions.split(',') {
+        rows.push(Wanted {
+          names: "{layer.names},{name},{region}",
+          fields: "{layer.fields} class=\"{name}\" region=\"{region}\"",
+          at: layer.at,
+          region,
+          target: class.target_ohm(),
+          gap: class.gap_um(),
+        })
+      }
+    }
+  }
+
+  rows
+}
+
 data View { plane: Text, spacing: Int, er: F64, note: Text }
 
 // Walks away from the trace a layer at a time, with `step` -1 for up and 1 for down.
-fn Board.view(self, from: Int, step: Int) -> View {
-  region = @coppers[from].1.region
+fn Board.view(self, row: Wanted, step: Int) -> View {
   common = 33 * 40 * 47
-  var plane = "", passed = List<Text>(), sheets = 0, air = 0, copper = 0, at = from
+  var plane = "", passed = List<Text>(), sheets = 0, air = 0, copper = 0, at = row.at
   while plane.is_empty() {
     (_, crossed) = @coppers.get(max(at, at + step)) else break
     sheets += crossed.sheet_um()
     air += crossed.sheet_um() * common / crossed.er_tenths()
     at += step
     (name, it) = @coppers.get(at) else break
-    if it.is_plane and it.region != region {
+    if it.is_plane and "R{it.region}" != row.region {
       plane = name
     } else {
       copper += it.copper_um()
@@ -73,7 +142,7 @@ fn Board.view(self, from: Int, step: Int) -> View {
     note: if passed.is_empty() {
       ""
     } else {
-      " (passing over {passed.join(" and ")}, split in R{region})"
+      " (passing over {passed.join(" and ")}, split in {row.region})"
     },
     plane,
   }
@@ -83,12 +152,17 @@ fn or_word(cell: Str, word: Str) -> Text {
   if cell.is_empty() { word } else { cell }
 }
 
-fn cells_of(line: Str) -> List<Str> { line.trim_end().split(',').list() }
+// Returns either table's cells in the width table's order, and then the gap.
+fn cells_of(line: Str) -> List<Text> {
+  cells: List<Text> = line.trim_end().split(',').map(cell => copy cell)
+  order: List<Int> = [0, 3, 5, 6, 7, 8, 9, 10, 11, 12, 13, 14, 4]
+  if cells.size == 12 { cells + [""] } else { order.map(at => cells[at]) }
+}
 
-// What the log should say of a layer, given the cells of its old row. It's empty if that's kept.
-fn Board.reason(self, at: Int, was: [Str]) -> Text {
+// What the log should say of a row, given its old cells. It's empty if the row is kept.
+fn Board.reason(self, row: Wanted, was: [Text]) -> Text {
   var changes = List<Text>()
-  for (side, view, cell) in [("above", @view(at, -1), 6), ("below", @view(at, 1), 9)] {
+  for (side, view, cell) in [("above", @view(row, -1), 6), ("below", @view(row, 1), 9)] {
     (from, to) = (or_word(was[cell], "none"), or_word(view.plane, "none"))
     place = "{side} to {or_word(view.plane, "the surface")}"
     if from != to {
@@ -104,8 +178,18 @@ fn Board.reason(self, at: Int, was: [Str]) -> Text {
     }
   }
 
-  (target, copper) = ("{@coppers[at].1.target_ohm()}", "{@coppers[at].1.copper_um()}")
+  (target, copper) = ("{row.target}", "{@coppers[row.at].1.copper_um()}")
   if was[4] != target { changes.push("target changed from {was[4]} to {target} ohm") }
+  if was[12] != row.gap {
+    changes.push(
+      if row.gap.is_empty() {
+        "gap changed from {was[12]} um to none"
+      } else {
+        "gap changed from {or_word(was[12], "none")} to {row.gap} um"
+      }
+    )
+  }
+
   if was[5] != copper { changes.push("copper changed from {was[5]} to {copper} um") }
   if was[1].to_int() is some(width)
       and (width < @minimum or (width > @minimum and was[3] == "at_minimum")) {
@@ -115,63 +199,85 @@ fn Board.reason(self, at: Int, was: [Str]) -> Text {
   changes.join("; ")
 }
 
-fn Board.first_reason(self, at: Int) -> Text {
-  (above, below) = (@view(at, -1), @view(at, 1))
+fn Board.first_reason(self, row: Wanted) -> Text {
+  (above, below) = (@view(row, -1), @view(row, 1))
   "no earlier row; plane above is {or_word(above.plane, "none")}{above.note}; "
     + "plane below is {or_word(below.plane, "none")}{below.note}"
 }
 
-// Saves the board over a table of these lines, checks all that follows, and returns the new lines.
-fn save_and_check(board: Board, old_lines: [Text]) -> List<Text> {
-  io.save("design/a.widths.csv", old_lines.join(""))
+const table_paths: List<Text> = ["a.widths.csv", "a.classes.csv"]
+
+// Saves the board over two tables of these lines, checks all that follows, and returns the new
+// lines.
+fn save_and_check(board: Board, old_tables: [List<Text>]) -> List<List<Text>> {
+  for at, name in table_paths { io.save("design/{name}", old_tables[at].join("")) }
   io.save("design/a.stackup", board.text())
   Log.lines.clear()
   expect design_folder.refresh("design", "a.stackup") == :finished
 
-  text = io.read_text("design/a.widths.csv")
-  lines: List<Text> = text.trim_suffix("\n").split('\n').map(line => "{line}\n")
-  var next = 1, expected_log = List<Text>()
-  for at, (name, it) in board.coppers {
-    if it.is_plane { continue }
+  tables = table_paths.map(name => lines_in("design/{name}"))
+  (layer_rows, class_rows) = (board.layer_rows(), board.class_rows())
+  var expected_log = check_table(board, layer_rows, old_tables[0], tables[0])
+  if class_rows.is_empty() {
+    expect tables[1] == old_tables[1].first_items(1)
+  } else {
+    expected_log.append(check_table(board, class_rows, old_tables[1], tables[1]))
+  }
 
-    cells = cells_of(lines[next])
-    (above, below) = (board.view(at, -1), board.view(at, 1))
-    expect cells[0] == name
+  solved = expected_log.count(line => line.starts_with("info: solved"))
+  kept = layer_rows.size + class_rows.size - solved
+  expected_log.push("info: the table is up to date solved={solved} kept={kept}")
+  expect Log.lines
+      .filter(line => line.contains("solved") or line.contains("no unbroken plane"))
+      .map(line => copy line.trim_suffix(` file="a.stackup"`))
+    == expected_log
+  tables
+}
+
+fn lines_in(path: Path) -> List<Text> {
+  text = io.read_text(path)
+  if text.is_empty() { [] } else { text.trim_suffix("\n").split('\n').map(line => "{line}\n") }
+}
+
+// Checks one table's new lines, and returns what the log should have said of them.
+fn check_table(board: Board, rows: [Wanted], old_lines: [Text], lines: [Text]) -> List<Text> {
+  expect lines.size == rows.size + 1
+  var expected_log = List<Text>()
+  for at, row in rows {
+    new_line = lines[at + 1]
+    cells = cells_of(new_line)
+    (above, below) = (board.view(row, -1), board.view(row, 1))
+    expect new_line.starts_with("{row.names},")
     expect cells[4..].join(",")
-      == "{it.target_ohm()},{it.copper_um()},"
-        + "{above.plane},{above.spacing},{above.er},{below.plane},{below.spacing},{below.er}"
+      == "{row.target},{board.coppers[row.at].1.copper_um()},"
+        + "{above.plane},{above.spacing},{above.er},{below.plane},{below.spacing},{below.er},{row.gap}"
 
-    old_line = old_lines.first_where(line => line.starts_with("{name},"))
+    old_line = old_lines.first_where(line => line.starts_with("{row.names},"))
     reason = if old_line is some(line) {
-      board.reason(at, cells_of(line))
+      board.reason(row, cells_of(line))
     } else {
-      board.first_reason(at)
+      board.first_reason(row)
     }
 
     if reason.is_empty() {
-      expect old_line == lines[next]
+      expect old_line == new_line
     } else {
       width = or_word(cells[1], "none")
-      expected_log.push("info: solved layer=\"{name}\" width_um={width} because=\"{reason}\"")
+      expected_log.push("info: solved {row.fields} width_um={width} because=\"{reason}\"")
     }
 
     if above.plane.is_empty() and below.plane.is_empty() {
       expect cells[1..4].join(",") == ",,no_reference"
-      expected_log.push("warn: there's no unbroken plane on either side layer=\"{name}\"")
+      expected_log.push("warn: there's no unbroken plane on either side {row.fields}")
     } else {
       expect cells[1].parse_digits(10) is some(width) and width >= board.minimum
     }
-
-    next += 1
   }
 
-  expect lines.size == next
-  expect Log.lines
-      .filter(line => line.starts_with("info: solved") or line.contains("no unbroken plane"))
-      .map(line => copy line.trim_suffix(` file="a.stackup"`))
-    == expected_log
-  lines
+  expected_log
 }
+
+type TableIndex = Int where 0 <= it <= 1
 
 type Edit =
   | insert(Position, Copper)
@@ -181,21 +287,33 @@ type Edit =
   | change_region(Position, Choice)
   | rename(Position)
   | minimum(Choice)
-  | switch_ending(Position)
-  | delete_row(Position)
-  | move_row(Position)
+  | add_class(Class)
+  | remove_class(Position)
+  | change_class(Position, Class)
+  | change_gap(Position, Choice)
+  | reverse_classes
+  | switch_ending(TableIndex, Position)
+  | delete_row(TableIndex, Position)
+  | move_row(TableIndex, Position)
 
 type Edits = List<Edit> where it.size <= 20
 
-test "after any edits, the table and the log are the model's" (start: [Copper; 6], edits: Edits) {
+test "after any edits, the tables and the log are the model's" (
+  start: [Copper; 6],
+  classes: [Class?; 2],
+  edits: Edits,
+) {
   set_time_limit(120s)
   io.make_folders("design")
   var board = Board {}
   for at, copper in start { board.coppers.push(("L{at}", copper)) }
+  for at, drawn in classes {
+    if drawn is some(class) { board.classes.push(("C{at}", class)) }
+  }
 
-  var lines = save_and_check(board, [])
+  var tables = save_and_check(board, [[], []])
   for count, change in edits {
-    size = board.coppers.size
+    (size, class_count) = (board.coppers.size, board.classes.size)
     match change {
       :insert(at, copper) => board.coppers.insert(min(at, size), ("N{count}", copper))
       :remove(at) => if size > 1 { board.coppers.remove(at % size) }
@@ -204,14 +322,21 @@ test "after any edits, the table and the log are the model's" (start: [Copper; 6
       :change_region(at, region) => board.coppers[at % size].1.region = region
       :rename(at) => board.coppers[at % size].0 = "N{count}"
       :minimum(choice) => board.minimum = [60, 120, 250][choice]
-      :switch_ending(at) => {
+      :add_class(class) => board.classes.push(("D{count}", class))
+      :remove_class(at) => if class_count > 0 { board.classes.remove(at % class_count) }
+      :change_class(at, class) => if class_count > 0 { board.classes[at % class_count].1 = class }
+      :change_gap(at, gap) => if class_count > 0 { board.classes[at % class_count].1.gap = gap }
+      :reverse_classes => board.classes.reverse()
+      :switch_ending(which, at) => {
+        edit lines = tables[which]
+        if lines.is_empty() { continue }
         edit line = lines[at % lines.size]
         line = "{line.trim_end()}{if line.ends_with("\r\n") { "\n" } else { "\r\n" }}"
       }
-      :delete_row(at) => if 0 < at < lines.size { lines.remove(at) }
-      :move_row(at) => if 0 < at < lines.size { lines.swap(1, at) }
+      :delete_row(which, at) => if 0 < at < tables[which].size { tables[which].remove(at) }
+      :move_row(which, at) => if 0 < at < tables[which].size { tables[which].swap(1, at) }
     }
 
-    lines = save_and_check(board, lines)
+    tables = save_and_check(board, tables)
   }
 }
