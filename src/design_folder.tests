@@ -232,3 +232,30 @@ test "a power cut during a save leaves the old table or the new one" {
   _ = refresh("design", "a.stackup")
   expect table() == newer
 }
+
+test "any name of a class or its region is either refused or gets rows that are then kept" (
+  name: Text,
+) {
+  class = samples.with_classes("class usb target_ohm=90 gap_um=150 layers=TOP regions=cpu")
+  save(class.replace(each("usb", "cpu"), name))
+  if Log.lines[0].starts_with("error: the stackup has a mistake") { return }
+
+  Log.lines.clear()
+  _ = refresh("design", "a.stackup")
+  expect Log.lines == [`info: the table is up to date solved=0 kept=4 file="a.stackup"`]
+}
+
+test "any class's numbers in range get rows that are then kept" (
+  ply: Ply,
+  target: Ohms,
+  gap: Micrometers?,
+) {
+  gap_field = if gap is some(length) { "gap_um={length}" } else { "" }
+  text = samples.with_classes("class a target_ohm={target} {gap_field} layers=TOP,IN1")
+    .replace("thickness_um=200 er=4.4", "thickness_um={ply.thickness} er={ply.er}")
+    .replace("copper_um=35", "copper_um={ply.copper}")
+  save(text)
+  expect logged("solved=5 kept=0")
+  save(text)
+  expect logged("solved=0 kept=5")
+}

@@ -4,10 +4,12 @@ import io
 import server/scenarios {
   CommandResult, HostProcess, main_host, read_file, run_command, start_command, wait, write_file,
 }
-import ./samples { edited, five_layers }
+import ./samples { edited, five_layers, with_classes }
 
 const stackup = "design/a.stackup"
 const thicker = edited("thickness_um=100", "thickness_um=120")
+const with_usb = with_classes("class usb target_ohm=90 gap_um=150 layers=TOP,IN1")
+const thicker_with_usb = with_usb.replace("thickness_um=100", "thickness_um=120")
 
 fn with_design(scene: fn()) {
   scenarios.run(main, autostart: false, files: [(stackup, five_layers)], scene)
@@ -25,6 +27,7 @@ fn save(path: Str, text: Str) {
 }
 
 fn table() -> Text { read_file("design/a.widths.csv") else "no table" }
+fn class_table() -> Text { read_file("design/a.classes.csv") else "no table" }
 
 test "the table is written at the start, and one row is rewritten at a save" with scenarios {
   with_design(() => {
@@ -90,20 +93,82 @@ test "whatever fails after a save, the table is whole, and a restart brings it u
   })
 }
 
-test "two watchers and a run of quick saves end with the last save's table" (pauses: List<u8>)
+test "two watchers and a run of quick saves end with the last save's tables" (pauses: List<u8>)
     with scenarios {
   set_time_limit(120s)
   with_design(() => {
+    write_file(stackup, with_usb)
     _ = start_watcher()
     _ = start_watcher()
-    expected = table()
+    expected = (table(), class_table())
     for index, pause in pauses {
-      write_file(stackup, edited("thickness_um=100", "thickness_um={101 + index}"))
+      write_file(stackup, with_usb.replace("thickness_um=100", "thickness_um={101 + index}"))
       wait(Duration.from_ms(pause))
     }
 
-    save(stackup, five_layers)
-    expect table() == expected
+    save(stackup, with_usb)
+    expect (table(), class_table()) == expected
+  })
+}
+
+test "a gap that was changed while nothing watched is explained at the next start" with scenarios {
+  with_design(() => {
+    write_file(stackup, with_usb)
+    start_watcher().signal(:kill)
+    save(stackup, with_usb.replace("gap_um=150", "gap_um=200"))
+    log = start_watcher().stderr()
+    expect log.count(`because="gap changed from 150 to 200 um"`) == 2
+    expect log.contains("solved=2 kept=3")
+  })
+}
+
+test "a change to either table waits for the stackup's next save" with scenarios {
+  with_design(() => {
+    write_file(stackup, with_usb)
+    _ = start_watcher()
+    before = (table(), class_table())
+    save("design/a.widths.csv", "")
+    save("design/a.classes.csv", "")
+    wait(20s)
+    expect table() == "" and class_table() == ""
+    save(stackup, with_usb)
+    expect (table(), class_table()) == before
+  })
+}
+
+test "a full disk is tried again for the class table, even if the width table has other trouble"
+    with scenarios {
+  with_design(() => {
+    process = start_watcher()
+    if each(false, true) { write_file("design/a.widths.csv", "net,width\n") }
+    write_file(stackup, with_usb)
+    scenarios.set_disk_fault(:full)
+    wait(20s)
+    expect class_table() == "no table" and process.stderr().count("can't update the table") == 2
+    expect process.stderr().count("up to date") == 1
+    scenarios.set_disk_fault(:ok)
+    wait(20s)
+    expect class_table().contains("TOP,usb,cpu,")
+  })
+}
+
+test "whatever fails after a save, both tables are whole, and a restart brings both up to date"
+    with scenarios {
+  with_design(() => {
+    _ = start_watcher()
+    edited_stackup = each(thicker_with_usb, thicker)
+    save(stackup, with_usb)
+    save(stackup, edited_stackup)
+    newer = (table(), class_table())
+    save(stackup, with_usb)
+    older = (table(), class_table())
+    write_file(stackup, edited_stackup)
+    simulate(() => wait(1s))
+    expect table() == older.0 or table() == newer.0
+    expect class_table() == older.1 or class_table() == newer.1
+
+    _ = start_watcher()
+    expect (table(), class_table()) == newer
   })
 }
 

@@ -9,7 +9,7 @@ wait_for() {
     sleep 0.05
   done
   echo "still not true: $*"
-  cat log
+  tail -n 100 log
   exit 1
 }
 
@@ -86,6 +86,16 @@ wait_for grep -q 'error.*pipe.stackup' log
 wait_for grep -q 'error.*c.widths.csv' log
 test ! -s victim
 
+# A board with no classes says nothing of a pipe with the class table's name, nor of a name that's
+# one byte too long for a class table.
+long=$(printf 'n%.0s' $(seq 244))
+mkfifo design/d.classes.csv
+for name in d "$long"; do
+  board 100 > "design/$name.stackup"
+  wait_for grep -q "up to date.*file=\"$name.stackup" log
+  test "$(grep -c "error.*file=\"$name.stackup" log)" = 0
+done
+
 # A save isn't missed when the kernel's queue of events overflows.
 queue_size=$(cat /proc/sys/fs/inotify/max_queued_events)
 if [ "$queue_size" -le 100000 ]; then
@@ -112,6 +122,21 @@ cp design/large.widths.csv before
 sed -i '/under S5000$/s/=200/=210/' design/large.stackup
 wait_for grep -q 'solved=1 kept=9999' log
 test "$(diff before design/large.widths.csv | grep '^>' | cut -d, -f1)" = '> S5000'
+
+# So does a class table of 100,000 rows.
+{
+  echo 'regions a b c d e f g h i'
+  sed '$d' design/large.stackup
+  echo "class usb target_ohm=90 gap_um=150 regions=a,b,c,d,e,f,g,h,i layers=$(seq -s, -f 'S%g' 10000)"
+  echo "class ddr target_ohm=40 layers=$(seq -s, -f 'S%g' 10000)"
+  echo end
+} > draft.txt
+mv draft.txt design/large.stackup
+wait_for grep -q 'solved=100000 kept=10000' log
+cp design/large.classes.csv before
+sed -i 's/^plane P1 /&split=c /' design/large.stackup
+wait_for grep -q 'solved=2 kept=109998' log
+test "$(diff before design/large.classes.csv | grep '^>' | cut -d, -f1-3 | xargs)" = '> S1,usb,c > S2,usb,c'
 
 kill -TERM $watcher
 expect_exit 143
