@@ -140,6 +140,7 @@ spec fn side_of(inputs: Inputs, direction: Direction) -> Side {
 
 fn revise_run(board: Stackup, run: Run, old_row: Row?) -> Outcome {
   require run.at < board.layers.size
+  proved require if old_row is some(row) { row.entry.key == run.key }
   claim result.run == run and follows_from(result, board, old_row)
 
   inputs = Inputs {
@@ -155,7 +156,12 @@ fn revise_run(board: Stackup, run: Run, old_row: Row?) -> Outcome {
     else return Outcome { run, row: solve_row(run.key, inputs, narrowest), causes: [:no_row] }
 
   causes = causes_to_solve(row.entry, inputs, narrowest)
-  if causes.is_empty() { return Outcome { run, row, causes } }
+  if causes.is_empty() {
+    prove not causes.has(:gap(row.entry.inputs.gap, inputs.gap))
+    prove row.entry.inputs == inputs
+    return Outcome { run, row, causes }
+  }
+
   Outcome { run, row: solve_row(run.key, inputs, narrowest), causes }
 }
 
