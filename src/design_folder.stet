@@ -198,6 +198,11 @@ fn update_table(folder: io.Folder, path: Str, board: Stackup, kind: Kind) -> Cou
 // Returns the class table of a board that no longer has classes, or none if the name isn't a
 // table's.
 fn read_leftover_table(folder: io.Folder, name: Str) -> List<u8>? {
+  // It doesn't pass over a class table that it has read.
+  claim every io.Folder.read(_, _, _) returned contents {
+    if succeeds and width_table.has_header(contents, :classes) { result == contents }
+  }
+
   text = folder.read(name) catch e {
     // `invalid` is a name that's too long for any file, though the width table's is just short
     // enough.

@@ -209,3 +209,50 @@ fn solve_row(key: Key, inputs: Inputs, narrowest: Width) -> Row {
 
   Row.new(Entry { key, inputs, solution })
 }
+
+// Boards that differ only in their classes get the same rows in the width table.
+pub proof fn classes_are_ignored(a: Stackup, b: Stackup, previous: [Row]) {
+  require a.layers == b.layers, a.minimum_width == b.minimum_width
+
+  claim if runs.list(a, :widths) returns _
+      and runs.list(b, :widths) returns _
+      and revise(a, :widths, previous) returns first
+      and revise(b, :widths, previous) returns second {
+    first.size == second.size and every at in 0..first.size { first[at].row == second[at].row }
+  }
+
+  if runs.list(a, :widths) returns _
+      and runs.list(b, :widths) returns _
+      and revise(a, :widths, previous) returns first
+      and revise(b, :widths, previous) returns second {
+    runs.classes_are_ignored(a, b)
+    prove first.size == second.size
+    prove every at in 0..first.size { first[at].run == second[at].run }
+    prove every at in 0..first.size { first[at].row == second[at].row } by {
+      same_run_same_row(a, b, first[at], second[at], previous)
+    }
+  }
+}
+
+proof fn same_run_same_row(
+  a: Stackup,
+  b: Stackup,
+  first: Outcome,
+  second: Outcome,
+  previous: [Row],
+) {
+  require a.layers == b.layers, a.minimum_width == b.minimum_width, first.run == second.run
+  require follows_rules(first, a, previous), follows_rules(second, b, previous)
+  claim first.row == second.row
+
+  prove first.row.entry.inputs == second.row.entry.inputs
+}
+
+// A row's width, impedance and status don't depend on its names, or on which table it's in. So a
+// single-trace class gets what its layer would with that target and region.
+pub proof fn names_are_ignored(class: Key, layer: Key, inputs: Inputs, narrowest: Width) {
+  claim if solve_row(class, inputs, narrowest) returns first
+      and solve_row(layer, inputs, narrowest) returns second {
+    first.entry.solution == second.entry.solution
+  }
+}

@@ -18,7 +18,7 @@ pub data Run {
 pub fn list(board: Stackup, kind: Kind) -> List<Run> {
   claim every run in result { is_called_for(run, board, kind) }
 
-  // None is left out or repeated, and they're in order.
+  // None is left out or added, and they're in order.
   claim if kind is :widths {
     result.map(run => Int(run.at))
       == range_list(0, board.layers.size).filter(at => board.layers[at] is :signal(_))
@@ -125,4 +125,16 @@ fn class_run(at: Size, signal: Signal, class: Class, region: Str) -> Run {
     gap: class.gap,
     copper: signal.copper,
   }
+}
+
+pub proof fn classes_are_ignored(a: Stackup, b: Stackup) {
+  require a.layers == b.layers
+  claim list(a, :widths) == list(b, :widths)
+
+  spec first = list(a, :widths)
+  spec second = list(b, :widths)
+  prove first.map(run => Int(run.at)) == second.map(run => Int(run.at))
+  prove first.size == second.size
+  prove every at in 0..first.size { first[at].at == second[at].at }
+  prove every at in 0..first.size { first[at] == second[at] }
 }

@@ -14,11 +14,22 @@ pub fn parse(source: [u8]) -> Stackup {
     has_distinct_names(result.layers) and is_insulated(result.layers)
   }
 
+  // Every layer that a class lists is a signal layer, so none of its rows is silently left out.
+  claim if succeeds {
+    every class in result.classes {
+      every name in class.layers { has_signal(result.layers, name) }
+    }
+  }
+
   // Bytes that aren't UTF-8 do no harm in a comment, and are a mistake on their line elsewhere.
   text = source.utf8_lossy()
   var draft = Draft {}
   lines = text.trim_prefix("\u{feff}").lines()
   for index, line in lines {
+    invariant if draft.has_ended {
+      any done in lines[..index] { is_end_line(done) }
+    }
+
     draft.add_line(line, index + 1) catch mistake {
       fail Invalid { line: index + 1, problem: mistake.problem }
     }
@@ -30,6 +41,10 @@ pub fn parse(source: [u8]) -> Stackup {
 }
 
 spec fn is_end_line(line: Str) -> Bool { line.cut('#').0.word_list() == ["end"] }
+
+spec fn has_signal(layers: [Layer], name: Str) -> Bool {
+  any layer in layers { layer is :signal(signal) and signal.name == name }
+}
 
 spec fn name_of(layer: Layer) -> Text? {
   match layer {
@@ -116,6 +131,13 @@ fn last_name_kind(content: Str) -> Str? {
 }
 
 fn Draft.finish(take self) -> Stackup {
+  claim if succeeds { old @has_ended and result.layers == old @layers }
+  claim if succeeds {
+    every class in result.classes {
+      every name in class.layers { has_signal(result.layers, name) }
+    }
+  }
+
   if not @has_ended {
     fail Mistake { problem: "there's no `end` line, so the file may be cut short" }
   }
@@ -124,20 +146,31 @@ fn Draft.finish(take self) -> Stackup {
 
   // A class may come before its layers and the `fabricator` line, so it's only checked now.
   signals = signal_names(@layers)
-  for _, line in @class_lines {
+  lines = @class_lines.values()
+  for at, line in lines {
+    invariant every done in lines[..at] {
+      every name in done.class.layers { signals.has(name) }
+    }
+
     check_class(line.class, signals, @minimum_gap) catch mistake {
       fail Invalid { line: line.number, problem: mistake.problem }
     }
   }
 
-  Stackup { minimum_width, layers: @layers, classes: @class_lines.values().map(line => line.class) }
+  Stackup { minimum_width, layers: @layers, classes: lines.map(line => line.class) }
 }
 
 fn signal_names(layers: [Layer]) -> Set<Text> {
+  claim every name in result { has_signal(layers, name) }
+
   Set.of(layers.filter_map(layer => if layer is :signal(signal) { signal.name } else { none }))
 }
 
 fn check_class(class: Class, signals: Set<Text>, minimum_gap: Micrometers?) {
+  claim if succeeds {
+    every name in class.layers { signals.has(name) }
+  }
+
   for name in class.layers {
     if not signals.has(name) { fail Mistake { problem: "`{name}` isn't a signal layer" } }
   }

@@ -120,6 +120,9 @@ pub fn Table.parse(text: [u8], kind: Kind) -> (Table, List<Int>) {
 }
 
 pub fn has_header(text: [u8], kind: Kind) -> Bool {
+  spec file = lines_after_mark(text)
+  claim result == (file.size > 0 and is_header(file[0], kind))
+
   lines_after_mark(text).first() is some(line) and is_header(line, kind)
 }
 
