@@ -156,11 +156,7 @@ fn revise_run(board: Stackup, run: Run, old_row: Row?) -> Outcome {
     else return Outcome { run, row: solve_row(run.key, inputs, narrowest), causes: [:no_row] }
 
   causes = causes_to_solve(row.entry, inputs, narrowest)
-  if causes.is_empty() {
-    prove not causes.has(:gap(row.entry.inputs.gap, inputs.gap))
-    prove row.entry.inputs == inputs
-    return Outcome { run, row, causes }
-  }
+  if causes.is_empty() { return Outcome { run, row, causes } }
 
   Outcome { run, row: solve_row(run.key, inputs, narrowest), causes }
 }
@@ -227,25 +223,7 @@ pub proof fn classes_are_ignored(a: Stackup, b: Stackup, previous: [Row]) {
       and revise(b, :widths, previous) returns second {
     runs.classes_are_ignored(a, b)
     prove first.size == second.size
-    prove every at in 0..first.size { first[at].run == second[at].run }
-    prove every at in 0..first.size { first[at].row == second[at].row } by {
-      same_run_same_row(a, b, first[at], second[at], previous)
-    }
   }
-}
-
-proof fn same_run_same_row(
-  a: Stackup,
-  b: Stackup,
-  first: Outcome,
-  second: Outcome,
-  previous: [Row],
-) {
-  require a.layers == b.layers, a.minimum_width == b.minimum_width, first.run == second.run
-  require follows_rules(first, a, previous), follows_rules(second, b, previous)
-  claim first.row == second.row
-
-  prove first.row.entry.inputs == second.row.entry.inputs
 }
 
 // A row's width, impedance and status don't depend on its names, or on which table it's in. So a

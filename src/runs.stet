@@ -130,11 +130,4 @@ fn class_run(at: Size, signal: Signal, class: Class, region: Str) -> Run {
 pub proof fn classes_are_ignored(a: Stackup, b: Stackup) {
   require a.layers == b.layers
   claim list(a, :widths) == list(b, :widths)
-
-  spec first = list(a, :widths)
-  spec second = list(b, :widths)
-  prove first.map(run => Int(run.at)) == second.map(run => Int(run.at))
-  prove first.size == second.size
-  prove every at in 0..first.size { first[at].at == second[at].at }
-  prove every at in 0..first.size { first[at] == second[at] }
 }

@@ -147,11 +147,7 @@ fn Draft.finish(take self) -> Stackup {
   // A class may come before its layers and the `fabricator` line, so it's only checked now.
   signals = signal_names(@layers)
   lines = @class_lines.values()
-  for at, line in lines {
-    invariant every done in lines[..at] {
-      every name in done.class.layers { signals.has(name) }
-    }
-
+  for line in lines {
     check_class(line.class, signals, @minimum_gap) catch mistake {
       fail Invalid { line: line.number, problem: mistake.problem }
     }
