@@ -1,5 +1,5 @@
 # Stackup Folder Watcher
-Watches a board project's folder on Linux. When you save a `NAME.stackup` anywhere in it, it finds the signal layers whose reference planes or dielectrics changed, solves new trace widths for just those, and rewrites their rows in `NAME.widths.csv`, beside the stackup. Planes that are split in a layer's region are passed over.
+Watches a board project's folder on Linux. When you save a `NAME.stackup` anywhere in it, it finds the signal layers whose reference planes or dielectrics changed, solves new trace widths for just those, and rewrites their rows in `NAME.widths.csv`, beside the stackup. Planes that are split in a layer's region are passed over. If the stackup lists net classes, it does the same for each class and differential pair, in every region that it crosses, in `NAME.classes.csv`.
 
     stet release -o out/stackup-watch
     out/stackup-watch example
@@ -8,27 +8,33 @@ It runs until you press Ctrl-C. In another terminal, split a plane under the top
 
     sed -i 's/^plane GND1/& split=rf/' example/board.stackup
 
-The log, on standard error, names the cause:
+The log, on standard error, names the cause for the layer and for each class in that region:
 
     info: solved layer="TOP" width_um=1179 because="plane below changed from GND1 to PWR (passing over GND1, split in rf); spacing below to PWR changed from 100 to 635 um; er below to PWR changed from 4.1 to 4.247" file="board.stackup"
-    info: the table is up to date solved=1 kept=2 file="board.stackup"
+    info: solved layer="TOP" class="ddr" region="rf" width_um=1699 because="plane below changed from GND1 to PWR …" file="board.stackup"
+    info: solved layer="TOP" class="usb" region="rf" width_um=394 because="plane below changed from GND1 to PWR …" file="board.stackup"
+    info: solved layer="IN1" class="ddr" region="rf" width_um=689 because="plane above changed from GND1 to none …" file="board.stackup"
+    info: the table is up to date solved=4 kept=6 file="board.stackup"
 
 ## The stackup file
-List the layers from the top of the board down, as [example/board.stackup](example/board.stackup) does. Lengths are in micrometers, numbers may have three decimal places, and `#` begins a comment. After a region's name, it needs a space before it.
+List the layers from the top of the board down, as [example/board.stackup](example/board.stackup) does. Lengths are in micrometers, numbers may have three decimal places, and `#` begins a comment. After a region's name, or a layer's in a class, it needs a space before it.
 
 | Line | Meaning |
 |-|-|
-| `fabricator min_width_um=75` | The narrowest trace that can be made |
-| `regions cpu rf` | The routing regions, which come before the layers that name them |
+| `fabricator min_width_um=75 min_gap_um=100` | The narrowest trace that can be made, and optionally the narrowest gap in a pair |
+| `regions cpu rf` | The routing regions, which come before the layers and classes that name them |
 | `signal TOP copper_um=35 target_ohm=50 region=rf` | A signal layer, with its single-ended target and its region |
 | `plane PWR copper_um=17.5 split=cpu,rf` | A plane, and the regions that it's split under, if any |
 | `dielectric thickness_um=100 er=4.1` | A sheet of core, prepreg or solder mask. Two copper layers need at least one between them |
+| `class usb target_ohm=90 gap_um=150 layers=TOP,IN1 regions=cpu,rf` | A net class, on those signal layers. It takes no room in the stack, and may name layers further down |
 | `end` | The last line, which shows that the file is whole |
 
-A mistake is logged with its line, and leaves the table as it was.
+A class with `gap_um` is a pair of equal traces, that far apart edge to edge. Its target and impedance are differential, and its width is each trace's. Without `gap_um` it's a single trace, and without `regions` it runs in each layer's own region.
 
-## The width table
-Each row has a layer's `width_um`, the `impedance_ohm` that this width gives, and a `status`. The other columns are what it was solved from, so edits that you make while the watcher is stopped are handled in the same way when it starts. NOTES.md says exactly when a row changes.
+A mistake is logged with its line, and leaves both tables as they were. A class's mistakes include another class's name, an unknown region, a layer that isn't a signal layer, a list that's empty or repeats a name, and a gap below `min_gap_um`.
+
+## The tables
+The width table has a row for each signal layer. Each row has a `width_um`, the `impedance_ohm` that this width gives, and a `status`. The other columns are what it was solved from, so edits that you make while the watcher is stopped are handled in the same way when it starts. NOTES.md says exactly when a row changes.
 
 | Status | Meaning |
 |-|-|
@@ -37,7 +43,15 @@ Each row has a layer's `width_um`, the `impedance_ohm` that this width gives, an
 | `no_reference` | There's no unbroken plane on either side, so there's no width |
 | `too_wide` | The target needs a trace over a meter wide, so there's no width |
 
-Impedances come from Hammerstad and Jensen's microstrip formula and Wheeler's stripline formula, with fitted terms for covered and off-center traces. They're estimates, which leave out etch taper, roughness and frequency.
+The class table has a row for each layer, class and region: layers from the top down, then classes in the file's order, then regions as the class lists them. A stackup with no classes doesn't get one. The example's begins like this, before the split:
+
+    layer,class,region,width_um,gap_um,impedance_ohm,status,target_ohm,copper_um,plane_above,spacing_above_um,er_above,plane_below,spacing_below_um,er_below
+    TOP,ddr,cpu,235,,40,ok,40,35,,20,3.5,GND1,100,4.1
+    TOP,ddr,rf,235,,40,ok,40,35,,20,3.5,GND1,100,4.1
+    TOP,usb,rf,126,150,90,ok,90,35,,20,3.5,GND1,100,4.1
+    IN1,ddr,cpu,383,,40.01,ok,40,17.5,GND1,200,4.4,GND2,1017.5,4.338
+
+Impedances come from Hammerstad and Jensen's microstrip formula and Wheeler's stripline formula, with fitted terms for covered and off-center traces, and for the coupling in a pair. They're estimates, which leave out etch taper, roughness and frequency.
 
 ## How accurate the widths are
 **A width can be about 5% off its target impedance with FR-4 alone, and about 10% with mixed materials.** Those are the worst seen, and not guarantees, so have the fabricator confirm a width that matters. They were measured with the field solver in test/, on boards drawn at random:
@@ -52,39 +66,43 @@ Those boards have targets of 28 to 75 ohms, 18 to 70 um of copper, and up to thr
 The formulas take each side for one material, though the sheet beside the trace counts for most. For example, take a 75 ohm trace of 18 um copper, with sheets of 508 um (`er` 4.4) and 254 um (2.2) down to a plane, and 127 um (4.6), 127 um (3.48) and 75 um (4.4) up to one. The table gives 169 um and 75.05 ohms, where the field solver finds 70.8.
 
 ## What's proved
-These hold for any board that the stackup's reader returns, and any old table.
+These hold for any board that the stackup's reader returns, and any old tables. A row is one of either table.
 
 **References and spacings**
-- A layer's reference on each side is the nearest plane that isn't split in its region, or none if there's no such plane.
+- A row's reference on each side is the nearest plane that isn't split in its region, or none if there's no such plane.
 - The spacing is the sum of the sheets on the way, and of the copper on the way if it ends at a plane.
 - The `er` is that of those sheets in series, to the nearest thousandth, except that a value within 0.0000001 below halfway may round up. Reordering the sheets, or listing one as two, doesn't change it.
 - No edit elsewhere on the board changes a side whose plane and layers on the way are the same.
 
-**The table**
-- The saved file is the header and one row for each signal layer, in order. Each row's cells hold the layer's present references, spacings, permittivities, target and copper.
-- If none of those changed, the layer keeps its line of the old file byte for byte, ending included, unless the width is below the minimum or is an `at_minimum` width that's now above it. A line that had no ending may gain one. Any other layer is solved afresh from the values in its new row.
+**The tables**
+- A saved width table is the header and one row for each signal layer, in order. A saved class table is the header and a row for each layer, class and region that the classes list, in the order above. Each row's cells hold its present references, spacings, permittivities, target, gap and copper.
+- If none of those changed, the row keeps its line of the old file byte for byte, ending included, unless the width is below the minimum or is an `at_minimum` width that's now above it. A line that had no ending may gain one. Any other row is solved afresh from the values in its new cells.
+- Classes make no difference to the width table's rows. A single-trace class is solved to the width, impedance and status that its layer would be, with that target and region.
 - Every width, kept or new, is a whole number of micrometers, and no less than the minimum.
 - A row says `no_reference` exactly when it has no plane on either side.
 - By the formulas, a new `ok` width is the nearer of two neighbors that the target lies between. A new row only says `too_wide` if a meter isn't wide enough, and `at_minimum` if the target needs a width below the minimum, to the nearest micrometer, or below 1 um.
 
 **The log**
-- A solved layer's causes are each thing that differs from its old row, with the old and new values, and nothing else. If it had no row, that's the cause.
-- The planes that are listed as passed over are just those on the way, and each is split in the layer's region.
-- Each solved layer is logged with its explanation before the table is saved.
+- A solved row's causes are each thing that differs from its old row, with the old and new values, and nothing else. If there was no old row, that's the cause.
+- The planes that are listed as passed over are just those on the way, and each is split in the row's region.
+- Each solved row is logged with its names and its explanation before its table is saved.
+- A refresh only logs that it's up to date once both tables have been dealt with, and neither failed.
 
 **The files**
-- A stackup is only accepted if it has an `end` line, no two copper layers share a name, and none touch.
-- A refresh changes no file but that stackup's table, and saves that at most once, after both files have been read and understood. A table whose first line isn't the header is refused, and an empty one counts as having no rows. A refresh that finds the stackup and doesn't fail has saved the new table, or found it there already.
+- A stackup is only accepted if it has an `end` line, no two copper layers share a name, none touch, and every layer that a class lists is a signal layer.
+- A refresh changes no file but that stackup's two tables. It saves each at most once, after the stackup and that table have been read and understood. A table whose first line isn't its header is refused, and an empty one counts as having no rows.
+- Once the stackup is understood, each table is tried, whatever became of the other. Unless that fails, the new table has been saved, or was there already. The exception is the class table of a board with no classes, which is only written over a file that has its header.
 
 ## What's checked as it runs
 - A new row's text reads back as its values. If it didn't, the program would stop before saving.
 
 ## What's only tested
-- That the stackup's reader accepts a good file, and gets its names and numbers right.
+- That the stackup's reader accepts a good file, and gets its names and numbers right. Also that it refuses a class's other mistakes, such as a repeated name or a narrow gap.
+- That a pair is never wider than a single trace of half its target, and never narrower for a wider gap. The formula is built that way, and is tried on boards of every magnitude.
 - That a well-formed line of the old table is taken for a row, and not dropped. Also which line ending a new row gets, and that a byte-order mark stays.
 - The formulas, whose limits are given above, and the `impedance_ohm` column. Also that impedance falls as a trace widens, which makes the nearer neighbor the best of all widths, and that a new minimum only rewrites a row to change its width.
-- The words that explain each cause, and the warnings. src/model.tests compares the table and those words with a plain model, over random edits.
+- The words that explain each cause, the warnings and the counts. src/model.tests compares both tables and those words with a plain model, over random edits.
 - That no stackup makes the program panic.
-- Finding stackups, naming their tables, noticing saves or a moved folder, two watchers at once, a kill, a full disk and a power cut.
+- Finding stackups, naming their tables, which files are passed over when there are no classes, retries, noticing saves or a moved folder, two watchers at once, a kill, a full disk and a power cut.
 
 Nothing checks a kept row's width, impedance or status against the formulas, so a hand edit to those is believed.
