@@ -1,7 +1,9 @@
 # Notes
 
 ## Open questions
-1. **May a class share its name with a layer or a region?** "A class name that's already used" is taken to mean one that another class has. A class `ddr` that runs in a region `ddr` is natural, and the table has a column for each.
+1. **Should a pair's row record the sheets next to it?** With FR-4, pairs are about as accurate as single traces. Where one side has sheets of very different `er`, they can be about 20% off, against 10% for a single trace. The ticket's columns hold one `er` for a side, and two boards with the same row can differ by 15% (README.md has them), so no formula of those columns is right for both. More columns would mend that, but then reordering sheets would solve a pair again where a layer's row is kept. The header and the rule on keeping rows were put first.
+2. **Is a file that can't be read "any other file"?** For a board with no classes, an unreadable `NAME.classes.csv` is logged as an error and tried again, since it may be an old table whose rows should go.
+3. **May a class share its name with a layer or a region?** "A class name that's already used" is taken to mean one that another class has. A class `ddr` that runs in a region `ddr` is natural, and the table has a column for each.
 
 ## Rules that must always hold
 "A row" is one of either table. Its region is its layer's in the width table, and its own in the class table.
@@ -38,7 +40,7 @@
 - A kept row keeps its own line ending, and a new one takes the header's. A byte-order mark stays. A last row with no ending only gets one when another row comes after it.
 - A file that has a table's name but not its header is never overwritten, unless it's empty.
 - Trouble with one table is logged as an error, and doesn't stop the other. A save ends with one "the table is up to date" line only if both are, and its counts cover both.
-- A stackup with no classes gets no class table, and one from before is cut to its header. Any other file of that name is then passed over silently, even an empty one, a link or a folder. One that can't be read is still an error, since it may hold old rows.
+- A stackup with no classes gets no class table, and one from before is cut to its header. Any other file of that name is then passed over silently, even an empty one, a link or a folder.
 - Removing or renaming a stackup leaves its old tables where they are.
 - Files whose names begin with a dot, and everything in `.git`, are ignored. Symbolic links in the folder aren't followed, and a stackup or a table that is one is logged as an error.
 - A table is refreshed about 0.1 s after a save, and is only written if it differs. If the disk refuses, it's tried again every 15 s.

@@ -65,6 +65,20 @@ Those boards have targets of 28 to 75 ohms, 18 to 70 um of copper, and up to thr
 
 The formulas take each side for one material, though the sheet beside the trace counts for most. For example, take a 75 ohm trace of 18 um copper, with sheets of 508 um (`er` 4.4) and 254 um (2.2) down to a plane, and 127 um (4.6), 127 um (3.48) and 75 um (4.4) up to one. The table gives 169 um and 75.05 ohms, where the field solver finds 70.8.
 
+**A pair can be about 6% off with FR-4 alone, and about 20% with mixed materials.** The same survey draws pairs with targets of 80 to 120 ohms and gaps of 75 to 500 um, on the same copper and sheets. A far plane has at least three times the near one's thickness of sheets.
+
+| Pair | FR-4 alone: boards | Within 2% | Worst | Mixed: boards | Within 2% | Worst |
+|-|-:|-:|-:|-:|-:|-:|
+| Bare | 68 | 79% | 5.5% | 69 | 68% | 9.1% |
+| Masked | 60 | 93% | 2.9% | 63 | 70% | 9.7% |
+| Buried | 51 | 84% | 5.0% | 57 | 56% | 13.3% |
+| Centered | 46 | 80% | 4.0% | 53 | 42% | 19.1% |
+| One plane far off | 50 | 90% | 4.2% | 57 | 47% | 18.8% |
+
+A separate draw, of about 1,600 pairs of each family, found one of FR-4 that was 5.8% off, and one of mixed materials that was **21%** off.
+
+A pair's field stays closer to it than a single trace's, so unlike sheets on one side hurt it more, and a row doesn't record their order. For example, take a bare 100 ohm pair of 18 um copper and a 150 um gap, over sheets of 100 um (`er` 2.2) and 710 um (4.4). The table gives 509 um whichever is on top, where the field solver finds 110.2 ohms with the thin one on top, and 95.0 with the thick one.
+
 ## What's proved
 These hold for any board that the stackup's reader returns, and any old tables. A row is one of either table.
 
