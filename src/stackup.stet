@@ -11,7 +11,15 @@ pub type Permittivity = Thousandths where 1 <= it <= 10_000
 pub const max_width = 1_000_000
 pub type Width = Int where 1 <= it <= max_width
 
-pub data Signal { name: Text, region: Text, copper: Micrometers, target: Ohms }
+// `width_limit` is the widest trace that the layer has room for, in any class or region.
+pub data Signal {
+  name: Text,
+  region: Text,
+  copper: Micrometers,
+  target: Ohms,
+  width_limit: Micrometers? = none,
+}
+
 pub data Plane { name: Text, copper: Micrometers, split_in: List<Text> }
 pub data Dielectric { thickness: Micrometers, er: Permittivity }
 pub type Layer = signal(Signal) | plane(Plane) | dielectric(Dielectric)

@@ -80,6 +80,7 @@ type Draft {
   regions: Set<Text> = Set(),
   copper_names: Set<Text> = Set(),
   layers: List<Layer> = [],
+  signal_lines: Map<Text, Int> = Map(),
   class_lines: Map<Text, ClassLine> = Map(),
   has_ended: Bool = false,
 }
@@ -104,7 +105,10 @@ fn Draft.add_line(edit self, line: Str, number: Int) {
   match words {
     ["fabricator", ..] => @set_fabricator(words[1..])
     ["regions", _, ..] => for name in words[1..] { @regions.add(read_name(name)) }
-    ["signal", name, ..] => @add_copper(name, :signal(@read_signal(name, words[2..])))
+    ["signal", name, ..] => {
+      @add_copper(name, :signal(@read_signal(name, words[2..])))
+      @signal_lines[name] = number
+    }
     ["plane", name, ..] => @add_copper(name, :plane(@read_plane(name, words[2..])))
     ["dielectric", ..] => @layers.push(:dielectric(read_dielectric(words[1..])))
     ["class", name, ..] => @add_class(@read_class(name, words[2..]), number)
@@ -153,7 +157,24 @@ fn Draft.finish(take self) -> Stackup {
     }
   }
 
-  Stackup { minimum_width, layers: @layers, classes: lines.map(line => line.class) }
+  board = Stackup { minimum_width, layers: @layers, classes: lines.map(line => line.class) }
+  check_limits(board, @signal_lines)
+  board
+}
+
+// No width could be both within such a limit and wide enough to make.
+fn check_limits(board: Stackup, signal_lines: Map<Text, Int>) {
+  narrowest = board.narrowest_width()
+  for layer in board.layers {
+    if layer is :signal(signal)
+        and signal.width_limit is some(limit)
+        and limit.units < narrowest * 1000 {
+      fail Invalid {
+        line: signal_lines.get(signal.name) else panic("every signal layer has a line"),
+        problem: "max_width_um is below the narrowest width that can be made, which is {narrowest}",
+      }
+    }
+  }
 }
 
 fn signal_names(layers: [Layer]) -> Set<Text> {
@@ -196,12 +217,13 @@ fn Draft.add_copper(edit self, name: Str, take layer: Layer) {
 }
 
 fn Draft.read_signal(self, name: Str, words: [Str]) -> Signal {
-  fields = Fields.new(words, ["copper_um", "target_ohm", "region"])
+  fields = Fields.new(words, ["copper_um", "target_ohm", "region", "max_width_um"])
   Signal {
     name: read_name(name),
     copper: fields.length("copper_um"),
     target: fields.target(),
     region: @read_region(fields.text("region")),
+    width_limit: fields.optional_length("max_width_um"),
   }
 }
 

@@ -192,3 +192,41 @@ test "a file that's cut short above a class's layer is reported as cut short" {
     problem: "there's no `end` line, so the file may be cut short",
   }
 }
+
+// Returns the complaint about a limit on the signal layer, which is on line 5.
+fn limit_complaint(limit: Str) -> Text { complaint("TOP", "TOP max_width_um={limit}") }
+
+test "a signal layer may have a width limit, which is a length like the others" {
+  expect parse(sample.replace("TOP", "TOP max_width_um=394.9")).layers[0] is :signal(top)
+    and top.width_limit == 394.9
+  expect limit_complaint("1000000") == "accepted"
+  expect limit_complaint(each("wide", "", "300.0001"))
+    == "5: max_width_um must be a number with at most 3 decimal places"
+  expect limit_complaint(each("0", "-300", "1000000.001"))
+    == "5: max_width_um must be above 0 and at most 1000000"
+}
+
+test "no other line takes a width limit" {
+  expect complaint("GND", "GND max_width_um=300").starts_with("7: `max_width_um` isn't one of")
+  expect class_complaint("usb", "usb max_width_um=300")
+    .starts_with("5: `max_width_um` isn't one of")
+}
+
+test "a limit has to leave room for a whole width that's no less than the minimum" {
+  expect limit_complaint("89") == "accepted"
+  expect limit_complaint(each("88.999", "88.9", "88", "0.5"))
+    == "5: max_width_um is below the narrowest width that can be made, which is 89"
+}
+
+test "a limit below the minimum is its own layer's mistake, even if the minimum is given later" {
+  text = """
+    regions cpu
+    signal TOP copper_um=35 target_ohm=50 region=cpu max_width_um=75
+    dielectric thickness_um=100 er=4.2
+    signal BOTTOM copper_um=35 target_ohm=50 region=cpu max_width_um=74
+    fabricator min_width_um=75
+    end
+    """
+
+  expect parse(text) fails Invalid { line: 4, .. }
+}
