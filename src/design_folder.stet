@@ -5,6 +5,7 @@ import logging
 import system { LogField, LogRecord }
 import ./explanation
 import ./revision { Outcome }
+import ./solver { Trace }
 import ./stackup { Stackup, as_text }
 import ./stackup_file
 import ./table_update
@@ -241,6 +242,12 @@ fn key_fields(key: Key) -> List<(LogLine, LogLine)> {
   [("layer", "{key.layer}"), ("class", "{route.class}"), ("region", "{route.region}")]
 }
 
+fn held_fields(key: Key, trace: Trace) -> List<(LogLine, LogLine)> {
+  var fields = key_fields(key)
+  fields.push(("impedance_ohm", "{as_text(trace.ohms)}"))
+  fields
+}
+
 // A row that misses its target is reported at every save, even if it was kept.
 fn log_outcome(outcome: Outcome, board: Stackup) {
   // A row is logged as solved exactly when it was, and with its own explanation.
@@ -255,11 +262,14 @@ fn log_outcome(outcome: Outcome, board: Stackup) {
 
   match solution {
     :on_target(_) => {}
-    :at_minimum(trace) => {
-      var fields = key_fields(key)
-      fields.push(("impedance_ohm", "{as_text(trace.ohms)}"))
-      logging.warn("the target needs a trace below the fabricator's minimum", fields)
-    }
+    :at_minimum(trace) => logging.warn(
+      "the target needs a trace below the fabricator's minimum",
+      held_fields(key, trace),
+    )
+    :at_maximum(trace) => logging.warn(
+      "the target needs a trace above the layer's width limit",
+      held_fields(key, trace),
+    )
     :too_wide => logging.warn("the target needs a trace over a meter wide", key_fields(key))
     :no_reference => logging.warn("there's no unbroken plane on either side", key_fields(key))
   }

@@ -79,7 +79,8 @@ spec fn describes_run(entry: Entry, board: Stackup, run: Run) -> Bool {
 // No width is below the fabricator's minimum.
 spec fn can_be_made(solution: Solution, board: Stackup) -> Bool {
   match solution {
-    :on_target(trace) | :at_minimum(trace) => trace.width * 1000 >= board.minimum_width.units
+    :on_target(trace) | :at_minimum(trace) | :at_maximum(trace) =>
+      trace.width * 1000 >= board.minimum_width.units
     :too_wide | :no_reference => true
   }
 }
@@ -124,7 +125,7 @@ spec fn has_happened(cause: Cause, entry: Entry, inputs: Inputs, narrowest: Widt
     :target(was, now) => was != now and was == entry.inputs.target and now == inputs.target
     :gap(was, now) => was != now and was == entry.inputs.gap and now == inputs.gap
     :copper(was, now) => was != now and was == entry.inputs.copper and now == inputs.copper
-    :minimum(width) => (entry.solution is :on_target(free)
+    :minimum(width) => (entry.solution is :on_target(free) | :at_maximum(free)
         and free.width == width
         and width < narrowest)
       or (entry.solution is :at_minimum(held) and held.width == width and width != narrowest)
@@ -171,7 +172,9 @@ fn causes_to_solve(entry: Entry, now: Inputs, narrowest: Width) -> List<Cause> {
   if was.gap != now.gap { causes.push(:gap(was.gap, now.gap)) }
   if was.copper != now.copper { causes.push(:copper(was.copper, now.copper)) }
   match entry.solution {
-    :on_target(trace) => if trace.width < narrowest { causes.push(:minimum(trace.width)) }
+    :on_target(trace) | :at_maximum(trace) => if trace.width < narrowest {
+      causes.push(:minimum(trace.width))
+    }
     :at_minimum(trace) => if trace.width != narrowest { causes.push(:minimum(trace.width)) }
     :too_wide | :no_reference => {}
   }

@@ -8,18 +8,32 @@ pub data Trace { width: Width, ohms: Thousandths }
 pub type Solution =
   | on_target(Trace)
   | at_minimum(Trace)  // The target needs a narrower trace than the fabricator can make.
+  | at_maximum(Trace)  // The target needs a wider trace than the layer has room for.
   | too_wide           // The target needs a trace that's over a meter wide.
   | no_reference
 
 pub fn Solution.trace(self) -> Trace? {
   match self {
-    :on_target(trace) | :at_minimum(trace) => trace
+    :on_target(trace) | :at_minimum(trace) | :at_maximum(trace) => trace
     :too_wide | :no_reference => none
   }
 }
 
+// Solves a trace as if there were no limit, and then holds it at `widest` if it doesn't fit.
+pub fn solve_within(
+  section: CrossSection,
+  target: Ohms,
+  narrowest: Width,
+  widest: Width?,
+) -> Solution {
+  free = solve(section, target, narrowest)
+  limit = widest else return free
+  fits = free.trace() is some(trace) and trace.width <= limit
+  if fits { free } else { :at_maximum(trace_at(section, limit)) }
+}
+
 pub fn solve(section: CrossSection, target: Ohms, narrowest: Width) -> Solution {
-  claim result is not :no_reference
+  claim result is not :no_reference | :at_maximum(_)
   claim if result is :on_target(trace) { trace.width >= narrowest }
   claim if result is :at_minimum(trace) { trace.width == narrowest }
 

@@ -24,6 +24,25 @@ test "a target that no width reaches has no width" {
   expect solve(microstrip(1600), 0.1, 100) == :too_wide
 }
 
+test "a width is held at the limit, and shows the impedance that it gives there" {
+  // No width reaches the second target.
+  expect solve_within(microstrip(100), each(30, 0.001), 75, 150) is :at_maximum(trace)
+    and trace.width == 150
+    and 52 < trace.ohms < 54
+}
+
+test "a limit only holds a trace that would be wider" {
+  free = solve(microstrip(1600), 50, 100)
+  width = free.trace()?.width else panic("it's within reach")
+  expect solve_within(microstrip(1600), 50, 100, each(none, some(width), some(max_width))) == free
+  expect solve_within(microstrip(1600), 50, 100, width - 1) is :at_maximum(_)
+}
+
+test "where the limit is the minimum, the status says which of them holds the trace" {
+  expect solve_within(microstrip(100), 90, 150, 150) is :at_minimum(_)
+  expect solve_within(microstrip(100), 30, 150, 150) is :at_maximum(_)
+}
+
 test "four Newton steps from the minimum come within a micrometer" {
   section = microstrip(each(100, 1600))
   var width = 75.0

@@ -194,6 +194,7 @@ fn format_solution(solution: Solution) -> (Text, Text, Text) {
   match solution {
     :on_target(trace) => ("{trace.width}", as_text(trace.ohms), "ok")
     :at_minimum(trace) => ("{trace.width}", as_text(trace.ohms), "at_minimum")
+    :at_maximum(trace) => ("{trace.width}", as_text(trace.ohms), "at_maximum")
     :too_wide => ("", "", "too_wide")
     :no_reference => ("", "", "no_reference")
   }
@@ -227,15 +228,19 @@ spec fn spells_values(width: Str, gap: Str, shared: [Str], entry: Entry) -> Bool
     and spells_side(shared[7], shared[8], shared[9], entry.inputs.below)
 }
 
-// A width is nothing but digits, so it's a whole number.
 spec fn spells_solution(width: Str, ohms: Str, status: Str, solution: Solution) -> Bool {
   match solution {
-    :on_target(trace) | :at_minimum(trace) => width.parse_digits(10) == trace.width
-      and spells_number(ohms, trace.ohms)
-      and status == if solution is :on_target(_) { "ok" } else { "at_minimum" }
+    :on_target(trace) => spells_trace(width, ohms, trace) and status == "ok"
+    :at_minimum(trace) => spells_trace(width, ohms, trace) and status == "at_minimum"
+    :at_maximum(trace) => spells_trace(width, ohms, trace) and status == "at_maximum"
     :too_wide => width == "" and ohms == "" and status == "too_wide"
     :no_reference => width == "" and ohms == "" and status == "no_reference"
   }
+}
+
+// A width is nothing but digits, so it's a whole number.
+spec fn spells_trace(width: Str, ohms: Str, trace: Trace) -> Bool {
+  width.parse_digits(10) == trace.width and spells_number(ohms, trace.ohms)
 }
 
 spec fn spells_side(plane: Str, spacing: Str, er: Str, side: Side) -> Bool {
@@ -284,6 +289,7 @@ fn parse_solution(width: Str, ohms: Str, status: Str) -> Solution? {
   match (width, ohms, status) {
     (_, _, "ok") => :on_target(try parse_trace(width, ohms))
     (_, _, "at_minimum") => :at_minimum(try parse_trace(width, ohms))
+    (_, _, "at_maximum") => :at_maximum(try parse_trace(width, ohms))
     ("", "", "too_wide") => :too_wide
     ("", "", "no_reference") => :no_reference
     else => none

@@ -55,6 +55,14 @@ test "a line that isn't a row is left out and reported" {
   expect table.text() == "{widths_header}\n{inner}\n" and unreadable == [2]
 }
 
+test "a row that's held at a limit has a width and an impedance" {
+  line = "TOP,150,53.4,at_maximum,50,35,,0,1,GND,100,4.2"
+  row = Row.parse(line, :widths) else panic("that's a row")
+  expect row.entry.solution == :at_maximum(Trace { width: 150, ohms: 53.4 })
+  expect Row.new(row.entry).line == line
+  expect Row.parse(line.replace(each("150", "53.4"), ""), :widths) is none
+}
+
 test "a line whose status contradicts its planes, or is unknown, isn't a row" {
   expect Row.parse(
     each(
@@ -62,6 +70,7 @@ test "a line whose status contradicts its planes, or is unknown, isn't a row" {
       "TOP,,,no_reference,50,35,GND1,100,4.1,,20,3.5",
       inner.replace(",,,no_reference", ",150,50,ok"),
       inner.replace(",,,no_reference", ",75,40,at_minimum"),
+      inner.replace(",,,no_reference", ",300,90,at_maximum"),
       inner.replace("no_reference", "too_wide"),
       top.replace("ok", "fine"),
     ),
