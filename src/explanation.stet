@@ -1,7 +1,7 @@
 // Words the causes of a recomputation for the log.
 import ./references { Direction }
 import ./revision { Cause, Outcome }
-import ./stackup { Micrometers, Stackup, as_text }
+import ./stackup { Micrometers, Stackup, Width, as_text }
 
 pub fn explain(outcome: Outcome, board: Stackup) -> Text {
   outcome.causes.map(cause => describe(cause, outcome, board)).join("; ")
@@ -26,6 +26,7 @@ fn describe(cause: Cause, outcome: Outcome, board: Stackup) -> Text {
     :gap(was, now) => describe_gap(was, now)
     :copper(was, now) => "copper changed from {as_text(was)} to {as_text(now)} um"
     :minimum(old_width) => "fabricator's minimum is now {as_text(board.minimum_width)} um, and the width was {old_width} um"
+    :limit(now, old_width) => describe_limit(now, old_width)
   }
 }
 
@@ -33,6 +34,12 @@ fn describe_gap(was: Micrometers?, now: Micrometers?) -> Text {
   from = was.map(gap => as_text(gap)) else "none"
   to = now else return "gap changed from {from} um to none"
   "gap changed from {from} to {as_text(to)} um"
+}
+
+fn describe_limit(now: Width?, old_width: Width?) -> Text {
+  limit = now.map(width => "{width} um") else "none"
+  was = old_width.map(width => "the width was {width} um") else "the row was too_wide"
+  "width limit is now {limit}, and {was}"
 }
 
 fn place(direction: Direction, outcome: Outcome) -> Text {

@@ -122,6 +122,16 @@ test "a gap that was changed while nothing watched is explained at the next star
   })
 }
 
+test "a limit that was given while nothing watched is explained at the next start" with scenarios {
+  with_design(() => {
+    start_watcher().signal(:kill)
+    save(stackup, edited("signal IN1", "signal IN1 max_width_um=150"))
+    log = start_watcher().stderr()
+    expect log.contains(`because="width limit is now 150 um, and the width was 189 um"`)
+    expect log.contains("solved=1 kept=2") and table().contains("IN1,150,")
+  })
+}
+
 test "a change to either table waits for the stackup's next save" with scenarios {
   with_design(() => {
     write_file(stackup, with_usb)

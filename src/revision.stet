@@ -3,7 +3,7 @@ import ./impedance { CrossSection }
 import ./references { Direction, Side }
 import ./runs { Run }
 import ./solver { Solution }
-import ./stackup { Micrometers, Ohms, Permittivity, Stackup, Thousandths, Width }
+import ./stackup { Micrometers, Ohms, Permittivity, Stackup, Thousandths, Width, max_width }
 import ./width_table { Entry, Inputs, Key, Kind, Row, status_fits_planes }
 
 // Why a row was solved.
@@ -16,6 +16,7 @@ pub type Cause =
   | gap(was: Micrometers?, now: Micrometers?)
   | copper(was: Micrometers, now: Micrometers)
   | minimum(old_width: Width)
+  | limit(now: Width?, old_width: Width?)
 
 // A run's row. It has no causes if it was kept.
 pub data Outcome { run: Run, row: Row, causes: List<Cause> }
@@ -60,7 +61,13 @@ spec fn follows_from(outcome: Outcome, board: Stackup, old_row: Row?) -> Bool {
     and can_be_made(outcome.row.entry.solution, board)
     and is_kept_or_explained(outcome, board, old_row)
     and if old_row is some(row) {
-      are_the_changes(outcome.causes, row.entry, outcome.row.entry.inputs, board.narrowest_width())
+      are_the_changes(
+        outcome.causes,
+        row.entry,
+        outcome.row.entry.inputs,
+        board.narrowest_width(),
+        board.widest_width(outcome.run.at),
+      )
     } else {
       outcome.causes == [:no_row]
     }
@@ -85,32 +92,53 @@ spec fn can_be_made(solution: Solution, board: Stackup) -> Bool {
   }
 }
 
-// A row whose inputs are unchanged is kept byte for byte, unless it's narrower than the minimum, or
-// was held at a minimum that has since dropped. Any other row is solved afresh, and has a cause.
+// A row whose inputs are unchanged is kept byte for byte, unless it's narrower than the minimum,
+// was held at a minimum that has since dropped, or is at odds with its layer's limit. Any other row
+// is solved afresh, and has a cause.
 spec fn is_kept_or_explained(outcome: Outcome, board: Stackup, previous: Row?) -> Bool {
+  widest = board.widest_width(outcome.run.at)
   if previous is some(row)
       and row.entry.inputs == outcome.row.entry.inputs
       and can_be_made(row.entry.solution, board)
+      and not is_at_odds(row.entry.solution, widest)
       and not (row.entry.solution is :at_minimum(trace)
         and (trace.width - 1) * 1000 >= board.minimum_width.units) {
     outcome.row == row and outcome.causes.is_empty()
   } else {
     not outcome.causes.is_empty()
       and outcome.row
-        == solve_row(outcome.run.key, outcome.row.entry.inputs, board.narrowest_width())
+        == solve_row(outcome.run.key, outcome.row.entry.inputs, board.narrowest_width(), widest)
   }
+}
+
+spec fn is_at_odds(solution: Solution, widest: Width?) -> Bool {
+  (solution.trace() is some(trace) and widest is some(limit) and trace.width > limit)
+    or (solution is :too_wide and widest is not none)
+    or (solution is :at_maximum(held) and widest != held.width)
 }
 
 // The causes are each thing that changed, with its old and new values, and nothing that didn't.
-spec fn are_the_changes(causes: [Cause], entry: Entry, now: Inputs, narrowest: Width) -> Bool {
+spec fn are_the_changes(
+  causes: [Cause],
+  entry: Entry,
+  now: Inputs,
+  narrowest: Width,
+  widest: Width?,
+) -> Bool {
   opaque
 
   every cause: Cause {
-    causes.has(cause) == has_happened(cause, entry, now, narrowest)
+    causes.has(cause) == has_happened(cause, entry, now, narrowest, widest)
   }
 }
 
-spec fn has_happened(cause: Cause, entry: Entry, inputs: Inputs, narrowest: Width) -> Bool {
+spec fn has_happened(
+  cause: Cause,
+  entry: Entry,
+  inputs: Inputs,
+  narrowest: Width,
+  widest: Width?,
+) -> Bool {
   match cause {
     :no_row => false
     :plane(direction, was, now) => was != now
@@ -129,6 +157,9 @@ spec fn has_happened(cause: Cause, entry: Entry, inputs: Inputs, narrowest: Widt
         and free.width == width
         and width < narrowest)
       or (entry.solution is :at_minimum(held) and held.width == width and width != narrowest)
+    :limit(now, old_width) => is_at_odds(entry.solution, widest)
+      and now == widest
+      and old_width == entry.solution.trace()?.width
   }
 }
 
@@ -152,18 +183,21 @@ fn revise_run(board: Stackup, run: Run, old_row: Row?) -> Outcome {
     below: references.side(board.layers, run.at, run.region, :below),
   }
 
-  narrowest = board.narrowest_width()
-  row = old_row
-    else return Outcome { run, row: solve_row(run.key, inputs, narrowest), causes: [:no_row] }
+  (narrowest, widest) = (board.narrowest_width(), board.widest_width(run.at))
+  row = old_row else return Outcome {
+    run,
+    row: solve_row(run.key, inputs, narrowest, widest),
+    causes: [:no_row],
+  }
 
-  causes = causes_to_solve(row.entry, inputs, narrowest)
+  causes = causes_to_solve(row.entry, inputs, narrowest, widest)
   if causes.is_empty() { return Outcome { run, row, causes } }
 
-  Outcome { run, row: solve_row(run.key, inputs, narrowest), causes }
+  Outcome { run, row: solve_row(run.key, inputs, narrowest, widest), causes }
 }
 
-fn causes_to_solve(entry: Entry, now: Inputs, narrowest: Width) -> List<Cause> {
-  claim are_the_changes(result, entry, now, narrowest)
+fn causes_to_solve(entry: Entry, now: Inputs, narrowest: Width, widest: Width?) -> List<Cause> {
+  claim are_the_changes(result, entry, now, narrowest, widest)
 
   was = entry.inputs
   var causes =
@@ -179,7 +213,20 @@ fn causes_to_solve(entry: Entry, now: Inputs, narrowest: Width) -> List<Cause> {
     :too_wide | :no_reference => {}
   }
 
+  if not suits_limit(entry.solution, widest) {
+    causes.push(:limit(widest, entry.solution.trace()?.width))
+  }
+
   causes
+}
+
+fn suits_limit(solution: Solution, widest: Width?) -> Bool {
+  match solution {
+    :on_target(trace) | :at_minimum(trace) => trace.width <= (widest else max_width)
+    :at_maximum(trace) => widest == trace.width
+    :too_wide => widest is none
+    :no_reference => true
+  }
 }
 
 fn side_changes(direction: Direction, was: Side, now: Side) -> List<Cause> {
@@ -192,17 +239,17 @@ fn side_changes(direction: Direction, was: Side, now: Side) -> List<Cause> {
   causes
 }
 
-fn solve_row(key: Key, inputs: Inputs, narrowest: Width) -> Row {
+fn solve_row(key: Key, inputs: Inputs, narrowest: Width, widest: Width?) -> Row {
   // The row's width is solved from the very inputs that it records.
   claim result.entry.key == key and result.entry.inputs == inputs
   claim if CrossSection.of(inputs.copper, inputs.above, inputs.below, inputs.gap) is some(section) {
-    result.entry.solution == solver.solve(section, inputs.target, narrowest)
+    result.entry.solution == solver.solve_within(section, inputs.target, narrowest, widest)
   }
 
   solution: Solution = match CrossSection.of(
     inputs.copper, inputs.above, inputs.below, inputs.gap,
   ) {
-    some(section) => solver.solve(section, inputs.target, narrowest)
+    some(section) => solver.solve_within(section, inputs.target, narrowest, widest)
     none => :no_reference
   }
 
@@ -231,9 +278,15 @@ pub proof fn classes_are_ignored(a: Stackup, b: Stackup, previous: [Row]) {
 
 // A row's width, impedance and status don't depend on its names, or on which table it's in. So a
 // single-trace class gets what its layer would with that target and region.
-pub proof fn names_are_ignored(class: Key, layer: Key, inputs: Inputs, narrowest: Width) {
-  claim if solve_row(class, inputs, narrowest) returns first
-      and solve_row(layer, inputs, narrowest) returns second {
+pub proof fn names_are_ignored(
+  class: Key,
+  layer: Key,
+  inputs: Inputs,
+  narrowest: Width,
+  widest: Width?,
+) {
+  claim if solve_row(class, inputs, narrowest, widest) returns first
+      and solve_row(layer, inputs, narrowest, widest) returns second {
     first.entry.solution == second.entry.solution
   }
 }

@@ -52,6 +52,15 @@ pub fn Stackup.narrowest_width(self) -> Width {
   @minimum_width.units.ceil_div(1000)
 }
 
+// The widest trace that the layer at `at` has room for, or none if it has no limit.
+pub fn Stackup.widest_width(self, at: Size) -> Width? {
+  require at < @layers.size
+
+  :signal(signal) = @layers[at] else return none
+  limit = try signal.width_limit
+  limit.units / 1000
+}
+
 pub fn as_float(number: Thousandths) -> F64 { F64(number.units) / 1000.0 }
 
 pub fn as_text(number: Thousandths) -> Text { number.text().without_trailing_zeros() }
