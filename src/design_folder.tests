@@ -210,6 +210,26 @@ test "any numbers in range get a table that's then kept" (minimum: Micrometers, 
   expect table() == before and logged("solved=0 kept={signals}")
 }
 
+test "any limit is either below the minimum, or gets a row within both that's then kept" (
+  minimum: Micrometers,
+  limit: Micrometers,
+  target: Ohms,
+) {
+  text = edited("target_ohm=50 region=cpu", "target_ohm={target} region=cpu max_width_um={limit}")
+    .replace("min_width_um=75", "min_width_um={minimum}")
+  save(text)
+  if limit.units / 1000 * 1000 < minimum.units {
+    expect logged("max_width_um is below") and not io.exists("design/a.widths.csv")
+    return
+  }
+
+  before = table()
+  expect before.lines()[1].split(',').list()[1].to_int() is some(width)
+    and minimum.units <= width * 1000 <= limit.units
+  save(text)
+  expect table() == before and logged("solved=0 kept=3")
+}
+
 test "a stackup that's gone leaves its table, and isn't an error" {
   save(five_layers)
   before = table()

@@ -17,6 +17,7 @@ data Copper {
   region: Choice,
   weight: Choice,
   target: Choice,
+  limit: Choice,
   sheet: Choice,
   er: Choice,
 }
@@ -32,6 +33,7 @@ data Board {
 
 fn Copper.copper_um(self) -> Int { [18, 35, 70][@weight] }
 fn Copper.target_ohm(self) -> Int { [40, 50, 75][@target] }
+fn Copper.limit_um(self) -> Int? { [none, some(250), some(400)][@limit] }
 fn Copper.sheet_um(self) -> Int { [100, 200, 300][@sheet] }
 fn Copper.er_tenths(self) -> Int { [33, 40, 47][@er] }
 
@@ -64,7 +66,8 @@ fn Board.text(self) -> Text {
       if it.is_plane {
         "plane {name} copper_um={it.copper_um()} split=R{it.region}\n"
       } else {
-        "signal {name} copper_um={it.copper_um()} target_ohm={it.target_ohm()} region=R{it.region}\n"
+        limit = it.limit_um().map(um => " max_width_um={um}.5") else ""
+        "signal {name} copper_um={it.copper_um()} target_ohm={it.target_ohm()} region=R{it.region}{limit}\n"
       }
     )
   }
@@ -196,6 +199,15 @@ fn Board.reason(self, row: Wanted, was: [Text]) -> Text {
     changes.push("fabricator's minimum is now {@minimum} um, and the width was {width} um")
   }
 
+  limit = @coppers[row.at].1.limit_um()
+  if was[1].to_int() is some(width) {
+    if limit is some(um) and (width > um or (width < um and was[3] == "at_maximum")) {
+      changes.push("width limit is now {um} um, and the width was {width} um")
+    } else if limit is none and was[3] == "at_maximum" {
+      changes.push("width limit is now none, and the width was {width} um")
+    }
+  }
+
   changes.join("; ")
 }
 
@@ -210,6 +222,7 @@ const table_paths: List<Text> = ["a.widths.csv", "a.classes.csv"]
 // Saves the board over two tables of these lines, checks all that follows, and returns the new
 // lines.
 fn save_and_check(board: Board, old_tables: [List<Text>]) -> List<List<Text>> {
+  free = tables_without_limits(board)
   for at, name in table_paths { io.save("design/{name}", old_tables[at].join("")) }
   io.save("design/a.stackup", board.text())
   Log.lines.clear()
@@ -217,21 +230,34 @@ fn save_and_check(board: Board, old_tables: [List<Text>]) -> List<List<Text>> {
 
   tables = table_paths.map(name => lines_in("design/{name}"))
   (layer_rows, class_rows) = (board.layer_rows(), board.class_rows())
-  var expected_log = check_table(board, layer_rows, old_tables[0], tables[0])
+  var expected_log = check_table(board, layer_rows, old_tables[0], tables[0], free[0])
   if class_rows.is_empty() {
     expect tables[1] == old_tables[1].first_items(1)
   } else {
-    expected_log.append(check_table(board, class_rows, old_tables[1], tables[1]))
+    expected_log.append(check_table(board, class_rows, old_tables[1], tables[1], free[1]))
   }
 
   solved = expected_log.count(line => line.starts_with("info: solved"))
   kept = layer_rows.size + class_rows.size - solved
   expected_log.push("info: the table is up to date solved={solved} kept={kept}")
   expect Log.lines
-      .filter(line => line.contains("solved") or line.contains("no unbroken plane"))
+      .filter(
+        line => line.contains("solved")
+          or line.contains("no unbroken plane")
+          or line.contains("layer's width limit")
+      )
       .map(line => copy line.trim_suffix(` file="a.stackup"`))
     == expected_log
   tables
+}
+
+// Returns the lines that the board's tables would have from a fresh start, if no layer had a limit.
+fn tables_without_limits(take board: Board) -> List<List<Text>> {
+  for edit entry in board.coppers { entry.1.limit = 0 }
+  for name in table_paths { io.save("free/{name}", "") }
+  io.save("free/a.stackup", board.text())
+  expect design_folder.refresh("free", "a.stackup") == :finished
+  table_paths.map(name => lines_in("free/{name}"))
 }
 
 fn lines_in(path: Path) -> List<Text> {
@@ -240,7 +266,13 @@ fn lines_in(path: Path) -> List<Text> {
 }
 
 // Checks one table's new lines, and returns what the log should have said of them.
-fn check_table(board: Board, rows: [Wanted], old_lines: [Text], lines: [Text]) -> List<Text> {
+fn check_table(
+  board: Board,
+  rows: [Wanted],
+  old_lines: [Text],
+  lines: [Text],
+  free_lines: [Text],
+) -> List<Text> {
   expect lines.size == rows.size + 1
   var expected_log = List<Text>()
   for at, row in rows {
@@ -272,6 +304,18 @@ fn check_table(board: Board, rows: [Wanted], old_lines: [Text], lines: [Text]) -
     } else {
       expect cells[1].parse_digits(10) is some(width) and width >= board.minimum
     }
+
+    free = cells_of(free_lines[at + 1])
+    if board.coppers[row.at].1.limit_um() is some(limit)
+        and free[1].to_int() is some(width)
+        and width > limit {
+      expect cells[1] == "{limit}" and cells[3] == "at_maximum"
+      expected_log.push(
+        "warn: the target needs a trace above the layer's width limit {row.fields} impedance_ohm=\"{cells[2]}\""
+      )
+    } else {
+      expect cells == free
+    }
   }
 
   expected_log
@@ -285,6 +329,7 @@ type Edit =
   | change(Position, Copper)
   | change_sheet(Position, Choice)
   | change_region(Position, Choice)
+  | change_limit(Position, Choice)
   | rename(Position)
   | minimum(Choice)
   | add_class(Class)
@@ -305,6 +350,7 @@ test "after any edits, the tables and the log are the model's" (
 ) {
   set_time_limit(120s)
   io.make_folders("design")
+  io.make_folders("free")
   var board = Board {}
   for at, copper in start { board.coppers.push(("L{at}", copper)) }
   for at, drawn in classes {
@@ -320,6 +366,7 @@ test "after any edits, the tables and the log are the model's" (
       :change(at, copper) => board.coppers[at % size].1 = copper
       :change_sheet(at, sheet) => board.coppers[at % size].1.sheet = sheet
       :change_region(at, region) => board.coppers[at % size].1.region = region
+      :change_limit(at, limit) => board.coppers[at % size].1.limit = limit
       :rename(at) => board.coppers[at % size].0 = "N{count}"
       :minimum(choice) => board.minimum = [60, 120, 250][choice]
       :add_class(class) => board.classes.push(("D{count}", class))
