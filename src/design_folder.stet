@@ -116,6 +116,8 @@ fn log_up_to_date(widths: Counts, classes: Counts) {
 
 // Logs a table's trouble instead of failing, so that the other table isn't held up.
 fn attempt(folder: io.Folder, path: Str, board: Stackup, kind: Kind) -> Attempt {
+  proved require board.has_room()
+
   counts = update_table(folder, path, board, kind) catch failure {
     match failure {
       width_table.NotAWidthTable(_) => {
@@ -133,6 +135,8 @@ fn attempt(folder: io.Folder, path: Str, board: Stackup, kind: Kind) -> Attempt 
 }
 
 fn update_table(folder: io.Folder, path: Str, board: Stackup, kind: Kind) -> Counts {
+  proved require board.has_room()
+
   spec is_unwanted = kind is :classes and board.classes.is_empty()
 
   // A table is only replaced once the old one has been understood.

@@ -3,7 +3,7 @@ import ./impedance { CrossSection }
 import ./references { Direction, Side }
 import ./runs { Run }
 import ./solver { Solution }
-import ./stackup { Micrometers, Ohms, Permittivity, Stackup, Thousandths, Width, max_width }
+import ./stackup { Layer, Micrometers, Ohms, Permittivity, Stackup, Thousandths, Width, max_width }
 import ./width_table { Entry, Inputs, Key, Kind, Row, status_fits_planes }
 
 // Why a row was solved.
@@ -23,6 +23,7 @@ pub data Outcome { run: Run, row: Row, causes: List<Cause> }
 
 // Returns an outcome for each run that the table needs, in the table's order.
 pub fn revise(board: Stackup, kind: Kind, previous: [Row]) -> List<Outcome> {
+  proved require board.has_room()
   claim result.map(outcome => outcome.run) == runs.list(board, kind)
   claim every outcome in result { follows_rules(outcome, board, previous) }
 
@@ -56,9 +57,11 @@ pub spec fn follows_rules(outcome: Outcome, board: Stackup, previous: [Row]) -> 
 
 spec fn follows_from(outcome: Outcome, board: Stackup, old_row: Row?) -> Bool {
   outcome.run.at < board.layers.size
+    and board.has_room()
     and describes_run(outcome.row.entry, board, outcome.run)
     and status_fits_planes(outcome.row.entry)
     and can_be_made(outcome.row.entry.solution, board)
+    and fits_layer(outcome.row.entry.solution, board.layers[outcome.run.at])
     and is_kept_or_explained(outcome, board, old_row)
     and if old_row is some(row) {
       are_the_changes(
@@ -89,6 +92,17 @@ spec fn can_be_made(solution: Solution, board: Stackup) -> Bool {
     :on_target(trace) | :at_minimum(trace) | :at_maximum(trace) =>
       trace.width * 1000 >= board.minimum_width.units
     :too_wide | :no_reference => true
+  }
+}
+
+// No trace is wider than its layer has room for, or calls for more than that.
+spec fn fits_layer(solution: Solution, layer: Layer) -> Bool {
+  :signal(signal) = layer else return true
+  limit = signal.width_limit else return true
+  match solution {
+    :on_target(trace) | :at_minimum(trace) | :at_maximum(trace) => trace.width * 1000 <= limit.units
+    :too_wide => false
+    :no_reference => true
   }
 }
 
@@ -172,6 +186,7 @@ spec fn side_of(inputs: Inputs, direction: Direction) -> Side {
 
 fn revise_run(board: Stackup, run: Run, old_row: Row?) -> Outcome {
   require run.at < board.layers.size
+  proved require board.has_room()
   proved require if old_row is some(row) { row.entry.key == run.key }
   claim result.run == run and follows_from(result, board, old_row)
 
@@ -258,7 +273,7 @@ fn solve_row(key: Key, inputs: Inputs, narrowest: Width, widest: Width?) -> Row 
 
 // Boards that differ only in their classes get the same rows in the width table.
 pub proof fn classes_are_ignored(a: Stackup, b: Stackup, previous: [Row]) {
-  require a.layers == b.layers, a.minimum_width == b.minimum_width
+  require a.layers == b.layers, a.minimum_width == b.minimum_width, a.has_room()
 
   claim if runs.list(a, :widths) returns _
       and runs.list(b, :widths) returns _

@@ -26,6 +26,15 @@ pub fn solve_within(
   narrowest: Width,
   widest: Width?,
 ) -> Solution {
+  // Only a trace that would be wider than the limit, or too wide, is any different for it.
+  spec unlimited = solve(section, target, narrowest)
+  claim if widest is some(limit)
+      and (unlimited is :too_wide or (unlimited.trace() is some(trace) and trace.width > limit)) {
+    result is :at_maximum(held) and held.width == limit
+  } else {
+    result == unlimited
+  }
+
   free = solve(section, target, narrowest)
   limit = widest else return free
   fits = free.trace() is some(trace) and trace.width <= limit

@@ -52,9 +52,25 @@ pub fn Stackup.narrowest_width(self) -> Width {
   @minimum_width.units.ceil_div(1000)
 }
 
+// Whether every limit leaves room for a whole width that's no less than the minimum.
+pub spec fn Stackup.has_room(self) -> Bool {
+  every layer in @layers {
+    if layer is :signal(signal) and signal.width_limit is some(limit) {
+      limit.units / 1000 * 1000 >= @minimum_width.units
+    }
+  }
+}
+
 // The widest trace that the layer at `at` has room for, or none if it has no limit.
 pub fn Stackup.widest_width(self, at: Size) -> Width? {
   require at < @layers.size
+  proved require @has_room()
+  claim if result is some(width) { width >= @narrowest_width() }
+  claim if @layers[at] is :signal(signal) and signal.width_limit is some(limit) {
+    result is some(width) and width * 1000 <= limit.units < (width + 1) * 1000
+  } else {
+    result is none
+  }
 
   :signal(signal) = @layers[at] else return none
   limit = try signal.width_limit

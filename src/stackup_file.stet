@@ -11,7 +11,7 @@ pub fn parse(source: [u8]) -> Stackup {
   }
 
   claim if succeeds {
-    has_distinct_names(result.layers) and is_insulated(result.layers)
+    has_distinct_names(result.layers) and is_insulated(result.layers) and result.has_room()
   }
 
   // Every layer that a class lists is a signal layer, so none of its rows is silently left out.
@@ -135,7 +135,10 @@ fn last_name_kind(content: Str) -> Str? {
 }
 
 fn Draft.finish(take self) -> Stackup {
-  claim if succeeds { old @has_ended and result.layers == old @layers }
+  claim if succeeds {
+    old @has_ended and result.layers == old @layers and result.has_room()
+  }
+
   claim if succeeds {
     every class in result.classes {
       every name in class.layers { has_signal(result.layers, name) }
@@ -164,6 +167,8 @@ fn Draft.finish(take self) -> Stackup {
 
 // No width could be both within such a limit and wide enough to make.
 fn check_limits(board: Stackup, signal_lines: Map<Text, Int>) {
+  claim succeeds == board.has_room()
+
   narrowest = board.narrowest_width()
   for layer in board.layers {
     if layer is :signal(signal)

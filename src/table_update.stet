@@ -13,6 +13,8 @@ pub data Update {
 }
 
 pub fn plan(board: Stackup, kind: Kind, old_text: [u8]) -> Update {
+  proved require board.has_room()
+
   // The rules are applied to the rows that the old file has, for each run in order.
   claim if succeeds {
     result.previous == Table.parse(old_text, kind).0
