@@ -138,6 +138,11 @@ sed -i 's/^plane P1 /&split=c /' design/large.stackup
 wait_for grep -q 'solved=2 kept=109998' log
 test "$(diff before design/large.classes.csv | grep '^>' | cut -d, -f1-3 | xargs)" = '> S1,usb,c > S2,usb,c'
 
+# A limit on every layer holds all of those rows.
+sed -i 's/^signal .*/& max_width_um=80/' design/large.stackup
+wait_for grep -q 'solved=110000 kept=0' log
+test "$(cat design/large.widths.csv design/large.classes.csv | grep -c ',80,.*,at_maximum,')" = 110000
+
 kill -TERM $watcher
 expect_exit 143
 
