@@ -16,6 +16,15 @@ The log, on standard error, names the cause for the layer and for each class in 
     info: solved layer="IN1" class="ddr" region="rf" width_um=689 because="plane above changed from GND1 to none …" file="board.stackup"
     info: the table is up to date solved=4 kept=6 file="board.stackup"
 
+A trace of 1179 um won't fit between the pads, so say how much room the layer has:
+
+    sed -i 's/^signal TOP/& max_width_um=300/' example/board.stackup
+
+Its three rows that were wider are held at 300 um, and each gets a warning at every save:
+
+    info: solved layer="TOP" width_um=300 because="width limit is now 300 um, and the width was 1179 um" file="board.stackup"
+    warn: the target needs a trace above the layer's width limit layer="TOP" impedance_ohm="92.68" file="board.stackup"
+
 ## The stackup file
 List the layers from the top of the board down, as [example/board.stackup](example/board.stackup) does. Lengths are in micrometers, numbers may have three decimal places, and `#` begins a comment. After a region's name, or a layer's in a class, it needs a space before it.
 
@@ -23,13 +32,15 @@ List the layers from the top of the board down, as [example/board.stackup](examp
 |-|-|
 | `fabricator min_width_um=75 min_gap_um=100` | The narrowest trace that can be made, and optionally the narrowest gap in a pair |
 | `regions cpu rf` | The routing regions, which come before the layers and classes that name them |
-| `signal TOP copper_um=35 target_ohm=50 region=rf` | A signal layer, with its single-ended target and its region |
+| `signal TOP copper_um=35 target_ohm=50 region=rf max_width_um=300` | A signal layer, with its single-ended target, its region, and optionally the widest trace that it has room for |
 | `plane PWR copper_um=17.5 split=cpu,rf` | A plane, and the regions that it's split under, if any |
 | `dielectric thickness_um=100 er=4.1` | A sheet of core, prepreg or solder mask. Two copper layers need at least one between them |
 | `class usb target_ohm=90 gap_um=150 layers=TOP,IN1 regions=cpu,rf` | A net class, on those signal layers. It takes no room in the stack, and may name layers further down |
 | `end` | The last line, which shows that the file is whole |
 
 A class with `gap_um` is a pair of equal traces, that far apart edge to edge. Its target and impedance are differential, and its width is each trace's. Without `gap_um` it's a single trace, and without `regions` it runs in each layer's own region.
+
+A layer's `max_width_um` is rounded down to a whole micrometer. It limits the layer's own row and all its class rows, in every region, and for a pair it's each trace's width. A limit below the narrowest whole width that can be made is a mistake.
 
 A mistake is logged with its line, and leaves both tables as they were. A class's mistakes include another class's name, an unknown region, a layer that isn't a signal layer, a list that's empty or repeats a name, and a gap below `min_gap_um`.
 
@@ -40,8 +51,9 @@ The width table has a row for each signal layer. Each row has a `width_um`, the 
 |-|-|
 | `ok` | The width is the whole micrometer that comes nearest to the target |
 | `at_minimum` | The target needs a narrower trace than can be made, so the width is the minimum |
+| `at_maximum` | The target needs a wider trace than the layer has room for, so the width is the layer's limit |
 | `no_reference` | There's no unbroken plane on either side, so there's no width |
-| `too_wide` | The target needs a trace over a meter wide, so there's no width |
+| `too_wide` | The target needs a trace over a meter wide, and the layer has no limit, so there's no width |
 
 The class table has a row for each layer, class and region: layers from the top down, then classes in the file's order, then regions as the class lists them. A stackup with no classes doesn't get one. The example's begins like this, before the split:
 
@@ -90,20 +102,21 @@ These hold for any board that the stackup's reader returns, and any old tables. 
 
 **The tables**
 - A saved width table is the header and one row for each signal layer, in order. A saved class table is the header and a row for each layer, class and region that the classes list, in the order above. Each row's cells hold its present references, spacings, permittivities, target, gap and copper.
-- If none of those changed, the row keeps its line of the old file byte for byte, ending included, unless the width is below the minimum or is an `at_minimum` width that's now above it. A line that had no ending may gain one. Any other row is solved afresh from the values in its new cells.
+- If none of those changed, the row keeps its line of the old file byte for byte, ending included, unless the width is below the minimum or above its layer's limit, is an `at_minimum` or `at_maximum` width that's no longer the minimum or the limit, or the row is `too_wide` and its layer has a limit. A line that had no ending may gain one. Any other row is solved afresh from the values in its new cells, the minimum and its layer's limit.
 - Classes make no difference to the width table's rows. A single-trace class is solved to the width, impedance and status that its layer would be, with that target and region.
-- Every width, kept or new, is a whole number of micrometers, and no less than the minimum.
+- Every width, kept or new, is a whole number of micrometers, no less than the minimum and no more than its layer's `max_width_um`.
+- A new row says `at_maximum` exactly when its layer has a limit, and without that it would be wider or `too_wide`. Its width is then the limit, rounded down. Any other new row is just what it would be without the limit.
 - A row says `no_reference` exactly when it has no plane on either side.
 - By the formulas, a new `ok` width is the nearer of two neighbors that the target lies between. A new row only says `too_wide` if a meter isn't wide enough, and `at_minimum` if the target needs a width below the minimum, to the nearest micrometer, or below 1 um.
 
 **The log**
-- A solved row's causes are each thing that differs from its old row, with the old and new values, and nothing else. If there was no old row, that's the cause.
+- A solved row's causes are each thing that differs from its old row, with the old and new values, and a minimum or a limit that the old row no longer suits, and nothing else. If there was no old row, that's the cause.
 - The planes that are listed as passed over are just those on the way, and each is split in the row's region.
 - Each solved row is logged with its names and its explanation before its table is saved.
 - A refresh only logs that it's up to date once both tables have been dealt with, and neither failed.
 
 **The files**
-- A stackup is only accepted if it has an `end` line, no two copper layers share a name, none touch, and every layer that a class lists is a signal layer.
+- A stackup is only accepted if it has an `end` line, no two copper layers share a name, none touch, every layer that a class lists is a signal layer, and no limit is below the minimum once both are rounded.
 - A refresh changes no file but that stackup's two tables. It saves each at most once, after the stackup and that table have been read and understood. A table whose first line isn't its header is refused, and an empty one counts as having no rows.
 - Once the stackup is understood, each table is tried, whatever became of the other. Unless that fails, the new table has been saved, or was there already. The exception is the class table of a board with no classes, which is only written over a file that has its header.
 
@@ -111,12 +124,12 @@ These hold for any board that the stackup's reader returns, and any old tables. 
 - A new row's text reads back as its values. If it didn't, the program would stop before saving.
 
 ## What's only tested
-- That the stackup's reader accepts a good file, and gets its names and numbers right. Also that it refuses a class's other mistakes, such as a repeated name or a narrow gap.
+- That the stackup's reader accepts a good file, and gets its names and numbers right, limits included. Also that it refuses a class's other mistakes, such as a repeated name or a narrow gap.
 - That a pair is never wider than a single trace of half its target, and never narrower for a wider gap. The formula is built that way, and is tried on boards of every magnitude.
 - That a well-formed line of the old table is taken for a row, and not dropped. Also which line ending a new row gets, and that a byte-order mark stays.
-- The formulas, whose limits are given above, and the `impedance_ohm` column. Also that impedance falls as a trace widens, which makes the nearer neighbor the best of all widths, and that a new minimum only rewrites a row to change its width.
+- The formulas, whose limits are given above, and the `impedance_ohm` column, that of a row held at its limit too. Also that impedance falls as a trace widens, which makes the nearer neighbor the best of all widths, and that a new minimum only rewrites a row to change its width.
 - The words that explain each cause, the warnings and the counts. src/model.tests compares both tables and those words with a plain model, over random edits.
 - That no stackup makes the program panic.
 - Finding stackups, naming their tables, which files are passed over when there are no classes, retries, noticing saves or a moved folder, two watchers at once, a kill, a full disk and a power cut.
 
-Nothing checks a kept row's width, impedance or status against the formulas, so a hand edit to those is believed.
+Nothing checks a kept row's width, impedance or status against the formulas, so a hand edit to those is believed, within the minimum and the layer's limit.
