@@ -13,6 +13,12 @@ pub type Solution =
   | no_reference
 
 pub fn Solution.trace(self) -> Trace? {
+  // Claims about the limit read widths through this, so it mustn't hide or alter one.
+  claim (result is none) == (self is :too_wide | :no_reference)
+  claim if result is some(trace) {
+    self == :on_target(trace) or self == :at_minimum(trace) or self == :at_maximum(trace)
+  }
+
   match self {
     :on_target(trace) | :at_minimum(trace) | :at_maximum(trace) => trace
     :too_wide | :no_reference => none
