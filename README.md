@@ -102,23 +102,27 @@ These hold for any board that the stackup's reader returns, and any old tables. 
 
 **The tables**
 - A saved width table is the header and one row for each signal layer, in order. A saved class table is the header and a row for each layer, class and region that the classes list, in the order above. Each row's cells hold its present references, spacings, permittivities, target, gap and copper.
-- If none of those changed, the row keeps its line of the old file byte for byte, ending included, unless the width is below the minimum or above its layer's limit, is an `at_minimum` or `at_maximum` width that's no longer the minimum or the limit, or the row is `too_wide` and its layer has a limit. A line that had no ending may gain one. Any other row is solved afresh from the values in its new cells, the minimum and its layer's limit.
+- If none of those changed, and the row still suits the minimum and its layer's limit, it keeps its old line byte for byte. A line that had no ending may gain one. A row no longer suits them if:
+  - its width is below the minimum or above the limit,
+  - it's `at_minimum` or `at_maximum`, and its width is no longer that minimum or limit, or
+  - it's `too_wide`, and its layer has a limit.
+- Any other row is new. It's solved from the values in its cells, the minimum and its layer's limit.
 - Classes make no difference to the width table's rows. A single-trace class is solved to the width, impedance and status that its layer would be, with that target and region.
 - Every width, kept or new, is a whole number of micrometers, no less than the minimum and no more than its layer's `max_width_um`.
 - A new row says `at_maximum` exactly when its layer has a limit, and without that it would be wider or `too_wide`. Its width is then the limit, rounded down. Any other new row is just what it would be without the limit.
 - A row says `no_reference` exactly when it has no plane on either side.
-- By the formulas, a new `ok` width is the nearer of two neighbors that the target lies between. A new row only says `too_wide` if a meter isn't wide enough, and `at_minimum` if the target needs a width below the minimum, to the nearest micrometer, or below 1 um.
+- By the formulas, a new `ok` width is the nearer of two neighbors that the target lies between. A new row only says `too_wide` if a meter isn't wide enough. It only says `at_minimum` if the nearest whole width is below the minimum, or even 1 um is too wide.
 
 **The log**
-- A solved row's causes are each thing that differs from its old row, with the old and new values, and a minimum or a limit that the old row no longer suits, and nothing else. If there was no old row, that's the cause.
-- The planes that are listed as passed over are just those on the way, and each is split in the row's region.
-- Each solved row is logged with its names and its explanation before its table is saved.
-- A refresh only logs that it's up to date once both tables have been dealt with, and neither failed.
+- A solved row's causes are exactly what changed: each value that differs from its old row, and a minimum or a limit that the old row no longer suits. If there was no old row, that's the cause.
+- The planes that a row passes over on a side are just those on the way, and each is split in its region.
+- Each solved row is logged with its names and an explanation before its table is saved. That the explanation gives those causes and planes is only tested.
 
 **The files**
 - A stackup is only accepted if it has an `end` line, no two copper layers share a name, none touch, every layer that a class lists is a signal layer, and no limit is below the minimum once both are rounded.
 - A refresh changes no file but that stackup's two tables. It saves each at most once, after the stackup and that table have been read and understood. A table whose first line isn't its header is refused, and an empty one counts as having no rows.
-- Once the stackup is understood, each table is tried, whatever became of the other. Unless that fails, the new table has been saved, or was there already. The exception is the class table of a board with no classes, which is only written over a file that has its header.
+- A refresh only logs that it's up to date once each new table has been saved, or was there already. That trouble with one table doesn't stop the other is only tested.
+- A board with no classes only has its class table written if that file is already there, with its header.
 
 ## What's checked as it runs
 - A new row's text reads back as its values. If it didn't, the program would stop before saving.
@@ -127,8 +131,9 @@ These hold for any board that the stackup's reader returns, and any old tables. 
 - That the stackup's reader accepts a good file, and gets its names and numbers right, limits included. Also that it refuses a class's other mistakes, such as a repeated name or a narrow gap.
 - That a pair is never wider than a single trace of half its target, and never narrower for a wider gap. The formula is built that way, and is tried on boards of every magnitude.
 - That a well-formed line of the old table is taken for a row, and not dropped. Also which line ending a new row gets, and that a byte-order mark stays.
-- The formulas, whose limits are given above, and the `impedance_ohm` column, that of a row held at its limit too. Also that impedance falls as a trace widens, which makes the nearer neighbor the best of all widths, and that a new minimum only rewrites a row to change its width.
-- The words that explain each cause, the warnings and the counts. src/model.tests compares both tables and those words with a plain model, over random edits.
+- The formulas and the `impedance_ohm` column. The accuracy given above wasn't measured on rows that are held at a limit, and one of those was 7% off with FR-4 alone (see REVIEWS.md).
+- That impedance falls as a trace widens, which makes the nearer neighbor the best of all widths, and that a new minimum only rewrites a row to change its width.
+- The log's words, warnings and counts. src/model.tests compares them and both tables with a plain model, over random edits.
 - That no stackup makes the program panic.
 - Finding stackups, naming their tables, which files are passed over when there are no classes, retries, noticing saves or a moved folder, two watchers at once, a kill, a full disk and a power cut.
 
