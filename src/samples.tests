@@ -41,3 +41,10 @@ pub const six_layers = """
   signal BOTTOM copper_um=35 target_ohm=55 region=cpu
   end
   """
+
+// The board in example/, which has ten rows.
+pub const ten_rows = six_layers.replace("end", """
+  class ddr target_ohm=40 layers=IN1,TOP regions=cpu,rf
+  class usb target_ohm=90 gap_um=150 layers=TOP,IN1,BOTTOM
+  end
+  """)

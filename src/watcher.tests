@@ -1,0 +1,86 @@
+// Changes that the system doesn't report. These tests run the real main on a simulated machine.
+import file_details
+import io
+import server/scenarios { HostProcess, main_host, read_file, start_command, wait, write_file }
+import ./main
+import ./samples { ten_rows }
+
+const with_split = ten_rows.replace("plane GND1", "plane GND1 split=rf")
+const top_after_split = "\nTOP,1179,50,ok,50,35,,20,3.5,PWR,635,4.247\n"
+
+// Runs a scene that has the board at a.stackup in this folder of the design.
+fn with_board_in(folder: Str, scene: fn()) {
+  path = "design/{folder}/a.stackup"
+  scenarios.run(main.main, autostart: false, files: [(path, ten_rows)], scene)
+}
+
+fn start_watcher() -> HostProcess {
+  process = start_command("design")
+  wait(1s)
+  process
+}
+
+fn widths(folder: Str) -> Text { read_file("design/{folder}/a.widths.csv") else "no table" }
+fn classes(folder: Str) -> Text { read_file("design/{folder}/a.classes.csv") else "no table" }
+
+// Writes over the file itself, so that all of its names get the text.
+fn overwrite(path: Path, text: Str) {
+  file = io.open_to_write(path)
+  file.resize(0)
+  file.write_at(0, text)
+}
+
+fn save_in_place(path: Path, text: Str) { main_host().run_function(() => overwrite(path, text)) }
+
+fn link(from: Path, at: Path) {
+  main_host().run_function(() => file_details.make_hard_link(from, at))
+}
+
+// Returns the lines that the log gains while `f` runs.
+fn logged_during(process: HostProcess, f: fn()) -> List<Text> {
+  before = process.stderr().size
+  f()
+  process.stderr()[before..].lines().map(line => "{line}")
+}
+
+test "a save in place reaches the tables of both copies that cp -al makes" with scenarios {
+  with_board_in("rev1", () => {
+    process = start_watcher()
+    main_host().run_function(() => io.make_folders("design/rev2"))
+    for name in ["a.stackup", "a.widths.csv", "a.classes.csv"] {
+      link("design/rev1/{name}", "design/rev2/{name}")
+    }
+
+    wait(1s)
+    log = logged_during(process, () => {
+      save_in_place("design/rev2/a.stackup", with_split)
+      wait(20s)
+    })
+
+    for folder in ["rev1", "rev2"] {
+      expect widths(folder).contains(top_after_split)
+      expect classes(folder).contains("\nTOP,usb,rf,394,")
+      own = log.filter(line => line.ends_with("file=\"{folder}/a.stackup\""))
+      expect own.size == 5 and own[4].contains("solved=4 kept=6")
+      expect own[..4].all(line => line.contains("passing over GND1, split in rf"))
+    }
+  })
+}
+
+// The simulated disk reports a write under the file's first name, so that's the one outside.
+test "a save through a link outside the folder is noticed, even if it keeps the file's size"
+    with scenarios {
+  with_board_in("rev1", () => {
+    write_file("outside", ten_rows)
+    scenarios.remove_file("design/rev1/a.stackup")
+    link("outside", "design/rev1/a.stackup")
+    process = start_watcher()
+    save_in_place("outside", with_split)
+    wait(20s)
+    expect widths("rev1").contains(top_after_split)
+
+    save_in_place("outside", with_split.replace("target_ohm=55", "target_ohm=50"))
+    wait(20s)
+    expect process.stderr().contains("solved=1 kept=9")
+  })
+}
