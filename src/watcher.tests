@@ -4,6 +4,8 @@ import io
 import server/scenarios { HostProcess, main_host, read_file, start_command, wait, write_file }
 import ./main
 import ./samples { ten_rows }
+import ./stackup_file
+import ./table_update
 
 const with_split = ten_rows.replace("plane GND1", "plane GND1 split=rf")
 const top_after_split = "\nTOP,1179,50,ok,50,35,,20,3.5,PWR,635,4.247\n"
@@ -82,5 +84,85 @@ test "a save through a link outside the folder is noticed, even if it keeps the 
     save_in_place("outside", with_split.replace("target_ohm=55", "target_ohm=50"))
     wait(20s)
     expect process.stderr().contains("solved=1 kept=9")
+  })
+}
+
+// The folders that a stackup may be in.
+type Place = rev1 | rev2 | below_rev1 | rev3 | outside
+
+table folder_at(place: Place) -> Path {
+  :rev1       => "design/team/rev1"
+  :rev2       => "design/team/rev2"
+  :below_rev1 => "design/team/rev1/old"
+  :rev3       => "design/rev3"
+  :outside    => "outside"
+}
+
+fn stackup_at(place: Place) -> Path { "{folder_at(place)}/a.stackup" }
+
+type Way = in_place | in_place_with_old_time | by_rename
+
+type Step = save(Place, Way) | link(from: Place, to: Place) | remove(Place)
+
+// Each step is followed by a pause, in tenths of a second.
+type Steps = List<(Step, u8)> where it.size <= 8
+
+// A step that has nothing to work on does nothing.
+fn Step.apply(self, text: Str) {
+  match self {
+    :save(place, way) => {
+      io.make_folders(folder_at(place))
+      path = stackup_at(place)
+      before = file_details.metadata(path, follow: false)
+      if way is :by_rename { io.save(path, text) } else { overwrite(path, text) }
+      if way is :in_place_with_old_time and before is some(was) {
+        file_details.set_times(path, was.modified, was.accessed)
+      }
+    }
+    :link(from, to) => if from != to and io.exists(stackup_at(from)) {
+      io.make_folders(folder_at(to))
+      io.remove(stackup_at(to))
+      file_details.make_hard_link(stackup_at(from), stackup_at(to))
+    }
+    :remove(place) => io.remove(stackup_at(place))
+  }
+}
+
+// Every board of this family has the same size, and its own TOP row.
+fn numbered_board(number: Int) -> Text {
+  samples.with_classes("class usb target_ohm=90 gap_um=150 layers=TOP")
+    .replace("thickness_um=100", "thickness_um={100 + number}")
+}
+
+// Every stackup in the design has the tables that it would get from a fresh start.
+fn expect_fresh_tables() {
+  design = io.Folder.open_to_read("design")
+  for entry in design.walk(enter: _ => true) {
+    name = entry.name.strip_suffix(".stackup") else continue
+    board = stackup_file.parse(design.read(entry.name))
+    expect design.read_text("{name}.widths.csv") == table_update.plan(board, :widths, []).text
+    expect design.read_text("{name}.classes.csv") == table_update.plan(board, :classes, []).text
+  }
+}
+
+test "within 20 s of any steps, every stackup has its own tables, and then the log is quiet" (
+  steps: Steps,
+) with scenarios {
+  set_time_limit(120s)
+  scenarios.run(main.main, autostart: false, () => {
+    main_host().run_function(() => {
+      Step.save(:outside, :by_rename).apply(numbered_board(0))
+      Step.link(:outside, :rev1).apply("")
+    })
+
+    process = start_watcher()
+    for at, (step, pause) in steps {
+      main_host().run_function(() => step.apply(numbered_board(at + 1)))
+      wait(100ms * Int(pause))
+    }
+
+    wait(20s)
+    main_host().run_function(() => expect_fresh_tables())
+    expect logged_during(process, () => wait(20s)).is_empty()
   })
 }
