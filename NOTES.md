@@ -17,6 +17,7 @@
 9. A pair is never solved wider than a single trace of half its target in the same place, and a wider gap never makes it narrower.
 10. No row is wider than its layer's `max_width_um`.
 11. A newly solved row says `at_maximum` only if, without the limit, it would be wider or `too_wide`. Any other is just what it would be without the limit.
+12. While the watcher runs, a changed stackup that it can read has its tables up to date within 20 seconds, if it has no mistake and they can be written.
 
 ## When a row is solved again
 - A row is known by its layer, and in the class table also by its class and region. Reordering only moves rows, and a row that nothing needs is dropped.
@@ -45,4 +46,5 @@
 - Removing or renaming a stackup leaves its old tables where they are.
 - Files whose names begin with a dot, and everything in `.git`, are ignored. Symbolic links in the folder aren't followed, and a stackup or a table that is one is logged as an error.
 - A table is refreshed about 0.1 s after a save, and is only written if it differs. If the disk refuses, it's tried again every 15 s.
+- A save that Linux doesn't report, as through another hard link, is found by a look at every stackup each 15 s. A stackup counts as saved if it's another file, or its time or its contents differ. Making a link to it doesn't count.
 - The program exits with 1 if the folder can't be watched, or is moved or removed, and with 2 for a wrong command line. The folder counts as moved once its path leads elsewhere, as when a folder above it is renamed or a link on the way is repointed. That's noticed within a second.

@@ -43,8 +43,11 @@ pub const six_layers = """
   """
 
 // The board in example/, which has ten rows.
-pub const ten_rows = six_layers.replace("end", """
-  class ddr target_ohm=40 layers=IN1,TOP regions=cpu,rf
-  class usb target_ohm=90 gap_um=150 layers=TOP,IN1,BOTTOM
-  end
-  """)
+pub const ten_rows = six_layers.replace(
+  "end",
+  """
+    class ddr target_ohm=40 layers=IN1,TOP regions=cpu,rf
+    class usb target_ohm=90 gap_um=150 layers=TOP,IN1,BOTTOM
+    end
+    """,
+)

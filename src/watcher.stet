@@ -7,6 +7,7 @@ import system
 import tasks
 import unix
 import ./design_folder
+import ./sweeper { Sweeper }
 
 // One save is several events, such as a rename, a write and a close. This lets them all arrive.
 const settle_time = 100ms
@@ -17,6 +18,9 @@ const retry_time = 15s
 // The longest that the program goes without checking that the design folder is still in its place.
 const check_interval = 1s
 
+// A sweep stops this often, so that a large folder doesn't hold up a save.
+const sweep_slice = 10ms
+
 pub data FolderGone {}
 
 FolderGone is Shown {
@@ -25,7 +29,12 @@ FolderGone is Shown {
 
 // `watched` is the folder that `top` led to at the start. `due` says when to refresh each stackup
 // that's waiting for it.
-type Watcher { top: Path, watched: unix.Metadata, due: Map<Text, MonotonicTime> = Map() }
+type Watcher {
+  top: Path,
+  watched: unix.Metadata,
+  sweeper: Sweeper,
+  due: Map<Text, MonotonicTime> = Map(),
+}
 
 // Runs until the task is canceled, or the folder can't be watched any longer.
 pub fn run(top: Path) {
@@ -33,7 +42,7 @@ pub fn run(top: Path) {
 
   // The watch begins before the first listing, so that no save can fall between the two.
   var watch = file_watch.watch_tree(top, [design_folder.ignored_folder])
-  var watcher = Watcher { top, watched }
+  var watcher = Watcher { top, watched, sweeper: Sweeper.new(top) }
   watcher.schedule_all()
   logging.info("watching", [("folder", "{top.display()}")])
 
@@ -41,14 +50,15 @@ pub fn run(top: Path) {
     changes = tasks.limit_waits(watcher.time_to_wait(), () => watch.next()) else []
     if watcher.has_lost_folder() { fail FolderGone {} }
     for change in changes { watcher.note(change) }
+    watcher.sweep()
     watcher.refresh_due()
   }
 }
 
 // This is never 0, since a wait of no time wouldn't collect any changes.
 fn Watcher.time_to_wait(self) -> Duration {
-  soonest = @due.values().min() else return check_interval
-  max(min(soonest - Clock.monotonic(), check_interval), 1ms)
+  until_refresh = @due.values().min().map(soonest => soonest - Clock.monotonic()) else forever
+  max(min(min(until_refresh, @sweeper.time_to_wait()), check_interval), 1ms)
 }
 
 // The watch stays on the old folder, and says nothing, if a folder above it is moved or a link on
@@ -82,6 +92,13 @@ fn Watcher.schedule_all(edit self) {
   for path in design_folder.find_stackups(@top) { @schedule(path) }
 }
 
+fn Watcher.sweep(edit self) {
+  for path in @sweeper.advance(sweep_slice) {
+    // One that's waiting for a retry keeps its turn.
+    if not @due.has(path) { @schedule(path) }
+  }
+}
+
 // A later change never puts a refresh off, or a file that's saved constantly would never get one.
 fn Watcher.schedule(edit self, path: Str) {
   settled = Clock.monotonic() + settle_time
@@ -93,6 +110,7 @@ fn Watcher.refresh_due(edit self) {
   now = Clock.monotonic()
   ready: List<Text> = @due.keys().filter(path => @due[path] <= now)
   for path in ready {
+    @sweeper.remember(path)
     match design_folder.refresh(@top, path) {
       :finished => _ = @due.swap_remove(path)
       :try_again => @due[path] = Clock.monotonic() + retry_time

@@ -70,13 +70,17 @@ test "a save in place reaches the tables of both copies that cp -al makes" with 
 }
 
 // The simulated disk reports a write under the file's first name, so that's the one outside.
+fn start_with_outside_link() -> HostProcess {
+  write_file("outside", ten_rows)
+  scenarios.remove_file("design/rev1/a.stackup")
+  link("outside", "design/rev1/a.stackup")
+  start_watcher()
+}
+
 test "a save through a link outside the folder is noticed, even if it keeps the file's size"
     with scenarios {
   with_board_in("rev1", () => {
-    write_file("outside", ten_rows)
-    scenarios.remove_file("design/rev1/a.stackup")
-    link("outside", "design/rev1/a.stackup")
-    process = start_watcher()
+    process = start_with_outside_link()
     save_in_place("outside", with_split)
     wait(20s)
     expect widths("rev1").contains(top_after_split)
@@ -84,6 +88,30 @@ test "a save through a link outside the folder is noticed, even if it keeps the 
     save_in_place("outside", with_split.replace("target_ohm=55", "target_ohm=50"))
     wait(20s)
     expect process.stderr().contains("solved=1 kept=9")
+  })
+}
+
+test "a new link isn't a save, but a save through it is, even if the text is the same"
+    with scenarios {
+  with_board_in("rev1", () => {
+    process = start_with_outside_link()
+    before = widths("rev1")
+    write_file("design/rev1/a.widths.csv", "")
+    link("outside", "another")
+    expect logged_during(process, () => wait(40s)).is_empty() and widths("rev1") == ""
+
+    save_in_place("outside", ten_rows)
+    wait(20s)
+    expect widths("rev1") == before
+  })
+}
+
+test "a mistake that's saved through a link is logged once" with scenarios {
+  with_board_in("rev1", () => {
+    process = start_with_outside_link()
+    save_in_place("outside", "fabricator")
+    wait(60s)
+    expect process.stderr().count("the stackup has a mistake") == 1
   })
 }
 
