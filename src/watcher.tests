@@ -115,6 +115,72 @@ test "a mistake that's saved through a link is logged once" with scenarios {
   })
 }
 
+// Acts as someone whom file modes don't apply to. The watcher is stopped meanwhile, since it would
+// share those rights.
+fn with_more_rights(watcher: HostProcess, f: fn()) {
+  watcher.signal(:stop)
+  main_host().edit_disk(disk => { disk.ignores_modes = true })
+  main_host().run_function(f)
+  main_host().edit_disk(disk => { disk.ignores_modes = false })
+  watcher.signal(:cont)
+}
+
+fn set_mode(folder: Path, mode: Int) {
+  main_host().run_function(() => file_details.chmod(folder, mode))
+}
+
+test "folders that were renamed or made in a closed one catch up and are watched once it opens"
+    with scenarios {
+  with_board_in("team/rev1", () => {
+    process = start_watcher()
+    set_mode("design/team", 0)
+    with_more_rights(process, () => {
+      io.rename("design/team/rev1", "design/team/rev2")
+      io.make_folders("design/team/rev3")
+      io.save("design/team/rev3/a.stackup", ten_rows)
+    })
+
+    wait(each(1s, 40s))
+    set_mode("design/team", 0o755)
+    wait(20s)
+    expect process.stderr().contains(`solved=10 kept=0 file="team/rev3/a.stackup"`)
+    expect widths("team/rev3") == widths("team/rev2")
+      and classes("team/rev3") == classes("team/rev2")
+
+    for folder in ["team/rev2", "team/rev3"] {
+      write_file("design/{folder}/a.stackup", with_split)
+      wait(200ms)
+      expect widths(folder).contains(top_after_split)
+    }
+  })
+}
+
+test "a folder that stays closed adds nothing to the log, and a table that's put back stays"
+    with scenarios {
+  with_board_in("rev1", () => {
+    write_file("design/closed/a.stackup", ten_rows)
+    set_mode("design/closed", 0)
+    process = start_watcher()
+    earlier = widths("rev1")
+    write_file(
+      "design/rev1/a.stackup",
+      with_split.replace("signal TOP", "signal TOP max_width_um=300"),
+    )
+
+    wait(1s)
+    expect process.stderr().count("can't look in a folder") == 1
+    expect process.stderr().count("above the layer's width limit") == 3
+    write_file("design/rev1/a.widths.csv", earlier)
+    expect logged_during(process, () => wait(40s)).is_empty()
+
+    // Nor does it concern this board when the other folder opens.
+    set_mode("design/closed", 0o755)
+    wait(20s)
+    expect widths("closed") == earlier
+    expect widths("rev1") == earlier and earlier.contains("\nTOP,153,")
+  })
+}
+
 // The folders that a stackup may be in.
 type Place = rev1 | rev2 | below_rev1 | rev3 | outside
 
