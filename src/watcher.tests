@@ -182,9 +182,10 @@ test "a folder that stays closed adds nothing to the log, and a table that's put
 }
 
 // The folders that a stackup may be in.
-type Place = rev1 | rev2 | below_rev1 | rev3 | outside
+type Place = team | rev1 | rev2 | below_rev1 | rev3 | outside
 
 table folder_at(place: Place) -> Path {
+  :team       => "design/team"
   :rev1       => "design/team/rev1"
   :rev2       => "design/team/rev2"
   :below_rev1 => "design/team/rev1/old"
@@ -196,7 +197,20 @@ fn stackup_at(place: Place) -> Path { "{folder_at(place)}/a.stackup" }
 
 type Way = in_place | in_place_with_old_time | by_rename
 
-type Step = save(Place, Way) | link(from: Place, to: Place) | remove(Place)
+// The last two leave a folder open for just one of listing and entering.
+table Mode     | bits: Int {
+  open         | 0o755
+  closed       | 0
+  only_listed  | 0o444
+  only_entered | 0o111
+}
+
+type Step =
+  | save(Place, Way)
+  | link(from: Place, to: Place)
+  | remove(Place)
+  | move_folder(from: Place, to: Place)
+  | set_mode(Place, Mode)
 
 // Each step is followed by a pause, in tenths of a second.
 type Steps = List<(Step, u8)> where it.size <= 8
@@ -219,6 +233,12 @@ fn Step.apply(self, text: Str) {
       file_details.make_hard_link(stackup_at(from), stackup_at(to))
     }
     :remove(place) => io.remove(stackup_at(place))
+    :move_folder(from, to) => io.rename(folder_at(from), folder_at(to)) catch e {
+      expect e.reason is :missing | :not_empty | :invalid
+    }
+    :set_mode(place, mode) => if io.exists(folder_at(place)) {
+      file_details.chmod(folder_at(place), mode.bits)
+    }
   }
 }
 
@@ -228,18 +248,54 @@ fn numbered_board(number: Int) -> Text {
     .replace("thickness_um=100", "thickness_um={100 + number}")
 }
 
-// Every stackup in the design has the tables that it would get from a fresh start.
-fn expect_fresh_tables() {
-  design = io.Folder.open_to_read("design")
-  for entry in design.walk(enter: _ => true) {
-    name = entry.name.strip_suffix(".stackup") else continue
-    board = stackup_file.parse(design.read(entry.name))
-    expect design.read_text("{name}.widths.csv") == table_update.plan(board, :widths, []).text
-    expect design.read_text("{name}.classes.csv") == table_update.plan(board, :classes, []).text
+const design: Path = "design"
+
+fn design_entries() -> List<Path> {
+  io.Folder.open_to_read(design)
+    .walk(enter: _ => true)
+    .filter_map(entry => design.inside(entry.name))
+}
+
+// This leaves an open folder alone, since a change of mode would draw the watcher's attention to
+// it.
+fn open_closed_folders() {
+  for path in design_entries() {
+    found = file_details.metadata(path, follow: false) else panic("it was just listed")
+    if found.kind is :folder and found.mode != Mode.open.bits {
+      file_details.chmod(path, Mode.open.bits)
+    }
   }
 }
 
-test "within 20 s of any steps, every stackup has its own tables, and then the log is quiet" (
+// Every stackup in the design has the tables that it would get from a fresh start.
+fn expect_fresh_tables() {
+  folder = io.Folder.open_to_read(design)
+  for entry in folder.walk(enter: _ => true) {
+    name = entry.name.strip_suffix(".stackup") else continue
+    board = stackup_file.parse(folder.read(entry.name))
+    expect folder.read_text("{name}.widths.csv") == table_update.plan(board, :widths, []).text
+    expect folder.read_text("{name}.classes.csv") == table_update.plan(board, :classes, []).text
+  }
+}
+
+// With every folder open, the tables catch up, the log falls quiet, and a save anywhere is prompt.
+fn expect_recovery(watcher: HostProcess) {
+  wait(20s)
+  main_host().run_function(() => expect_fresh_tables())
+  expect logged_during(watcher, () => wait(20s)).is_empty()
+
+  main_host().run_function(() => {
+    for path in design_entries() {
+      if path.display().ends_with(".stackup") { io.save(path, numbered_board(99)) }
+    }
+  })
+
+  wait(200ms)
+  main_host().run_function(() => expect_fresh_tables())
+}
+
+test "after any steps, the tables catch up in 20 s, the log is quiet and saves are prompt" (
+  team_mode: Mode,
   steps: Steps,
 ) with scenarios {
   set_time_limit(120s)
@@ -250,13 +306,13 @@ test "within 20 s of any steps, every stackup has its own tables, and then the l
     })
 
     process = start_watcher()
+    set_mode("design/team", team_mode.bits)
     for at, (step, pause) in steps {
-      main_host().run_function(() => step.apply(numbered_board(at + 1)))
+      with_more_rights(process, () => step.apply(numbered_board(at + 1)))
       wait(100ms * Int(pause))
     }
 
-    wait(20s)
-    main_host().run_function(() => expect_fresh_tables())
-    expect logged_during(process, () => wait(20s)).is_empty()
+    with_more_rights(process, () => open_closed_folders())
+    expect_recovery(process)
   })
 }
