@@ -181,6 +181,35 @@ test "a folder that stays closed adds nothing to the log, and a table that's put
   })
 }
 
+// Starts the watcher on a disk where this many calls work, and the next fails with an I/O error.
+fn start_with_error_after(calls: Int) -> HostProcess {
+  main_host().edit_disk(disk => { disk.failing_calls = [calls] })
+  start_watcher()
+}
+
+// Kills watchers, with the error one call later each time, until it falls on that folder's listing.
+fn start_with_failed_listing(folder: Str) -> HostProcess {
+  for calls in 0..100 {
+    process = start_with_error_after(calls)
+    if process.stderr().contains("can't look in a folder folder=\"{folder}\"") { return process }
+    process.signal(:kill)
+  }
+
+  panic("no call was a listing of {folder}")
+}
+
+test "a folder whose listing failed at the start is tried again" with scenarios {
+  with_board_in("rev1", () => {
+    start_watcher().signal(:kill)
+    write_file("design/rev1/a.stackup", with_split)
+    process = start_with_failed_listing("rev1")
+    expect widths("rev1").contains("\nTOP,153,")
+    wait(19s)
+    expect widths("rev1").contains(top_after_split)
+    expect process.stderr().count("warn") == 1 and process.stderr().count("up to date") == 1
+  })
+}
+
 // The folders that a stackup may be in.
 type Place = team | rev1 | rev2 | below_rev1 | rev3 | outside
 
