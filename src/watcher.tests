@@ -345,3 +345,24 @@ test "after any steps, the tables catch up in 20 s, the log is quiet and saves a
     expect_recovery(process)
   })
 }
+
+test "whichever call fails at the start, the program refuses to start or else recovers"
+    with scenarios {
+  set_time_limit(120s)
+  calls = each(0..120)
+  with_board_in("team/rev1", () => {
+    start_watcher().signal(:kill)
+    write_file("design/team/rev1/a.stackup", with_split)
+    write_file("design/a.stackup", ten_rows)
+    process = start_with_error_after(calls)
+
+    // The last choice shows that there are enough of them.
+    is_unspent = main_host().edit_disk(disk => not replace(edit disk.failing_calls, []).is_empty())
+    expect is_unspent or calls < 119
+    if process.stderr().contains("watching") {
+      expect_recovery(process)
+    } else {
+      expect process.exit_code() == 1
+    }
+  })
+}
