@@ -46,5 +46,7 @@
 - Removing or renaming a stackup leaves its old tables where they are.
 - Files whose names begin with a dot, and everything in `.git`, are ignored. Symbolic links in the folder aren't followed, and a stackup or a table that is one is logged as an error.
 - A table is refreshed about 0.1 s after a save, and is only written if it differs. If the disk refuses, it's tried again every 15 s.
-- A save that Linux doesn't report, as through another hard link, is found by a look at every stackup each 15 s. A stackup counts as saved if it's another file, or its time or its contents differ. Making a link to it doesn't count.
+- A save that Linux doesn't report, as through another hard link, is found by a sweep of the whole folder every 15 s, and so is one whose report was lost. A stackup counts as saved if it's another file, or its time or its contents differ. Making a link to it doesn't count.
+- A folder that can't be listed at the start, or when it arrives, gets one warning. It's tried again every 15 s, and whenever a folder's mode changes, and is watched as usual once it can be listed. A folder that's closed while it's already watched gets no warning.
+- While nothing changes, the log gains no lines, apart from an error at each retry of a refused read or write.
 - The program exits with 1 if the folder can't be watched, or is moved or removed, and with 2 for a wrong command line. The folder counts as moved once its path leads elsewhere, as when a folder above it is renamed or a link on the way is repointed. That's noticed within a second.

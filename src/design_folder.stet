@@ -25,15 +25,27 @@ fn table_path(stackup_path: Str, kind: Kind) -> Text {
   "{stackup_path.trim_suffix(stackup_suffix)}.{kind.name}.csv"
 }
 
-pub fn find_stackups(top: Path) -> List<Text> {
-  entries = io.Folder.open_to_read(top).walk(
-    enter: path => file_name(path) != ignored_folder,
-    on_failure: (path, e) => log_unreadable(path, e.reason),
-  )
+// The stackups in one folder, and the folders there that may hold more.
+pub data Listing { stackups: List<Text> = [], folders: List<Text> = [] }
 
-  entries
-    .filter(entry => entry.stat.kind != :folder and is_stackup(entry.name))
-    .map(entry => entry.name)
+// `folder` is empty for the top. One that's no longer there has nothing in it.
+pub fn list(top: Path, folder: Str) -> Listing {
+  entries = io.Folder.open_to_read(top).list(folder) catch e {
+    if e.reason is :missing | :not_folder | :link { return Listing {} }
+    fail e
+  }
+
+  var listing = Listing {}
+  for entry in entries {
+    path: Text = if folder.is_empty() { entry.name } else { "{folder}/{entry.name}" }
+    if entry.stat.kind is :folder {
+      if entry.name != ignored_folder { listing.folders.push(path) }
+    } else if is_stackup(path) {
+      listing.stackups.push(path)
+    }
+  }
+
+  listing
 }
 
 pub fn log_unreadable(folder: Str, reason: system.FsError) {

@@ -1,6 +1,7 @@
 import system { FakeDisk, FakeLog }
 import ./samples { edited, five_layers }
 import ./stackup { Micrometers, Ohms, Permittivity }
+import ./sweeper { Sweeper }
 
 fn disk_with_board() -> FakeDisk {
   var disk = FakeDisk.new()
@@ -29,7 +30,8 @@ test "stackups are found at any depth, apart from hidden files and .git" {
     Fs.files["design/{path}"] = []
   }
 
-  expect find_stackups("design") == [".old/c.stackup", "a.stackup", "x/y/b.stackup"]
+  var first = Sweeper.new("design")
+  expect first.advance(forever).changed.sorted() == [".old/c.stackup", "a.stackup", "x/y/b.stackup"]
 }
 
 test "a first table has a row for each signal layer" {

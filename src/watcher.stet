@@ -43,14 +43,14 @@ pub fn run(top: Path) {
   // The watch begins before the first listing, so that no save can fall between the two.
   var watch = file_watch.watch_tree(top, [design_folder.ignored_folder])
   var watcher = Watcher { top, watched, sweeper: Sweeper.new(top) }
-  watcher.schedule_all()
+  watcher.sweep(edit watch, forever)
   logging.info("watching", [("folder", "{top.display()}")])
 
   while not tasks.is_canceled() {
     changes = tasks.limit_waits(watcher.time_to_wait(), () => watch.next()) else []
     if watcher.has_lost_folder() { fail FolderGone {} }
     for change in changes { watcher.note(change) }
-    watcher.sweep()
+    watcher.sweep(edit watch, sweep_slice)
     watcher.refresh_due()
   }
 }
@@ -76,24 +76,24 @@ fn Watcher.has_lost_folder(self) -> Bool {
 fn Watcher.note(edit self, change: unix.Change) {
   path = system.decode_file_name(change.name)
   match change.kind {
+    :metadata_changed if change.is_folder => @sweeper.note_folder_mode()
+
     // A swap of two names ends with `moved_away`, though the file is still there.
     :created | :written | :closed_after_write | :metadata_changed | :moved_here
       | :moved_away => if not change.is_folder and design_folder.is_stackup(path) {
         @schedule(path)
       }
     :removed => {}
-    :unreadable => design_folder.log_unreadable(path, :denied)
-    :events_lost => @schedule_all()
+    :unreadable => @sweeper.note_unreadable_arrival(path)
+    :events_lost => @sweeper.note_lost_events()
     :watch_ended => fail FolderGone {}
   }
 }
 
-fn Watcher.schedule_all(edit self) {
-  for path in design_folder.find_stackups(@top) { @schedule(path) }
-}
-
-fn Watcher.sweep(edit self) {
-  for path in @sweeper.advance(sweep_slice) {
+fn Watcher.sweep(edit self, edit watch: file_watch.TreeWatch, time: Duration) {
+  findings = @sweeper.advance(time)
+  if findings.needs_rescan { watch.rescan() }
+  for path in findings.changed {
     // One that's waiting for a retry keeps its turn.
     if not @due.has(path) { @schedule(path) }
   }

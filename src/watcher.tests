@@ -125,8 +125,8 @@ fn with_more_rights(watcher: HostProcess, f: fn()) {
   watcher.signal(:cont)
 }
 
-fn set_mode(folder: Path, mode: Int) {
-  main_host().run_function(() => file_details.chmod(folder, mode))
+fn set_mode(path: Path, mode: Int) {
+  main_host().run_function(() => file_details.chmod(path, mode))
 }
 
 test "folders that were renamed or made in a closed one catch up and are watched once it opens"
@@ -178,6 +178,47 @@ test "a folder that stays closed adds nothing to the log, and a table that's put
     wait(20s)
     expect widths("closed") == earlier
     expect widths("rev1") == earlier and earlier.contains("\nTOP,153,")
+  })
+}
+
+test "a linked copy that takes a folder's name in a closed one gets its own tables at once"
+    with scenarios {
+  with_board_in("team/rev1", () => {
+    process = start_watcher()
+    set_mode("design/team", 0)
+    with_more_rights(process, () => {
+      io.rename("design/team/rev1", "aside")
+      io.make_folders("design/team/rev1")
+      file_details.make_hard_link("aside/a.stackup", "design/team/rev1/a.stackup")
+    })
+
+    wait(1s)
+    set_mode("design/team", 0o755)
+    wait(1s)
+    expect widths("team/rev1") == read_file("aside/a.widths.csv")
+  })
+}
+
+test "closing a watched folder, and opening it again, logs nothing" with scenarios {
+  with_board_in("team/rev1", () => {
+    process = start_watcher()
+    log = logged_during(process, () => {
+      set_mode("design/team", 0)
+      wait(40s)
+      set_mode("design/team", 0o755)
+      wait(40s)
+    })
+
+    expect log.is_empty()
+  })
+}
+
+test "a refused read is logged at each retry, and no more often" with scenarios {
+  with_board_in("rev1", () => {
+    set_mode("design/rev1/a.stackup", 0)
+    process = start_watcher()
+    wait(50s)
+    expect process.stderr().count("can't update the table") == 4
   })
 }
 
@@ -349,7 +390,7 @@ test "after any steps, the tables catch up in 20 s, the log is quiet and saves a
 test "whichever call fails at the start, the program refuses to start or else recovers"
     with scenarios {
   set_time_limit(120s)
-  calls = each(0..120)
+  calls = each(0..=160)
   with_board_in("team/rev1", () => {
     start_watcher().signal(:kill)
     write_file("design/team/rev1/a.stackup", with_split)
@@ -358,7 +399,7 @@ test "whichever call fails at the start, the program refuses to start or else re
 
     // The last choice shows that there are enough of them.
     is_unspent = main_host().edit_disk(disk => not replace(edit disk.failing_calls, []).is_empty())
-    expect is_unspent or calls < 119
+    expect is_unspent or calls < 160
     if process.stderr().contains("watching") {
       expect_recovery(process)
     } else {
