@@ -1,0 +1,46 @@
+// A board's widths don't depend on which way up it's listed.
+import ./revision
+import ./solver { Solution }
+import ./stackup { Micrometers, Permittivity, Stackup }
+import ./stackup_file
+import ./table_update
+import ./width_table { Kind }
+
+type Sheet = (Micrometers, Permittivity)
+
+// One layer and its pair, with these sheets between it and its two planes.
+fn stripline(above: Sheet, below: Sheet) -> Stackup {
+  stackup_file.parse("""
+    fabricator min_width_um=75
+    regions r
+    plane A copper_um=18
+    dielectric thickness_um={above.0} er={above.1}
+    signal S copper_um=18 target_ohm=45 region=r
+    dielectric thickness_um={below.0} er={below.1}
+    plane B copper_um=18
+    class p target_ohm=90 gap_um=100 layers=S
+    end
+    """)
+}
+
+fn only_solution(board: Stackup, kind: Kind) -> Solution {
+  table_update.plan(board, kind, []).outcomes[0].row.entry.solution
+}
+
+test "a pair midway between unlike sheets gets the same row either way up" {
+  (upright, turned) = (stripline((508, 2.2), (508, 4.4)), stripline((508, 4.4), (508, 2.2)))
+  expect only_solution(upright, :classes) is :on_target(pair) and pair.width == 220
+  expect only_solution(turned, :classes) == only_solution(upright, :classes)
+  expect only_solution(each(upright, turned), :widths)
+    == :on_target(solver.Trace { width: 688, ohms: 45.02 })
+}
+
+test "a pair that's just off midway goes by its nearer plane" {
+  expect only_solution(stripline((508.001, 2.2), (508, 4.4)), :classes).trace()?.width == 238
+  expect only_solution(stripline((508, 2.2), (508.001, 4.4)), :classes).trace()?.width == 220
+}
+
+test "a midway pair's row from an earlier table is kept, though it would now be solved otherwise" {
+  earlier = "{width_table.header(:classes)}\nS,p,r,238,100,90.02,ok,90,18,A,508,4.4,B,508,2.2\n"
+  expect table_update.plan(stripline((508, 4.4), (508, 2.2)), :classes, earlier).text == earlier
+}
