@@ -37,6 +37,11 @@ pub fn CrossSection.of(
   CrossSection { copper: as_float(copper), planes, gap: gap.map(length => as_float(length)) }
 }
 
+// The formulas can't tell which way is up.
+pub proof fn sides_can_be_swapped(copper: Micrometers, a: Side, b: Side, gap: Micrometers?) {
+  claim identical(CrossSection.of(copper, a, b, gap), CrossSection.of(copper, b, a, gap))
+}
+
 fn slab(side: Side) -> Slab {
   Slab { height: as_float(side.spacing), er: as_float(side.er) }
 }

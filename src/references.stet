@@ -186,3 +186,45 @@ pub fn passed_over(layers: [Layer], at: Size, region: Str, direction: Direction)
   between = layers_between(layers, at, find_reference(layers, at, region, direction), direction)
   between.filter_map(layer => if layer is :plane(plane) { plane.name } else { none })
 }
+
+// Listing the layers from the bottom up only swaps a trace's two sides.
+pub proof fn turning_over_swaps_sides(layers: [Layer], at: Size, region: Str) {
+  require at < layers.size
+
+  spec turned = layers.reversed()
+  spec turned_at = layers.size - 1 - at
+  claim side(turned, turned_at, region, :above) == side(layers, at, region, :below)
+  claim side(turned, turned_at, region, :below) == side(layers, at, region, :above)
+
+  below_becomes_above(layers, turned, at, turned_at, region)
+  reversed_twice(layers)
+  below_becomes_above(turned, layers, turned_at, at, region)
+}
+
+proof fn below_becomes_above(
+  layers: [Layer],
+  turned: [Layer],
+  at: Size,
+  turned_at: Size,
+  region: Str,
+) {
+  require identical(turned, layers.reversed()), at + turned_at == layers.size - 1
+  claim side(turned, turned_at, region, :above) == side(layers, at, region, :below)
+
+  // The same plane is chosen,
+  spec reference = find_reference(layers, at, region, :below)
+  spec turned_reference = find_reference(turned, turned_at, region, :above)
+  prove every other in 0..layers.size { identical(turned[layers.size - 1 - other], layers[other]) }
+  prove (turned_reference else -1) == layers.size - 1 - (reference else layers.size)
+
+  // and the same layers are on the way to it, in the opposite order.
+  spec way = on_the_way(layers, at, reference, :below)
+  spec turned_way = on_the_way(turned, turned_at, turned_reference, :above)
+  way_is_a_slice(layers, at, reference, :below)
+  way_is_a_slice(turned, turned_at, turned_reference, :above)
+  prove identical(turned_way, way.reversed())
+  prove is_permutation(way, turned_way)
+  permittivity.order_is_ignored(way, turned_way)
+  permutation_sum(way, turned_way, layer => sheet_units(layer))
+  permutation_sum(way, turned_way, layer => copper_units(layer))
+}

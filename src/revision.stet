@@ -190,14 +190,7 @@ fn revise_run(board: Stackup, run: Run, old_row: Row?) -> Outcome {
   proved require if old_row is some(row) { row.entry.key == run.key }
   claim result.run == run and follows_from(result, board, old_row)
 
-  inputs = Inputs {
-    target: run.target,
-    gap: run.gap,
-    copper: run.copper,
-    above: references.side(board.layers, run.at, run.region, :above),
-    below: references.side(board.layers, run.at, run.region, :below),
-  }
-
+  inputs = inputs_of(board, run)
   (narrowest, widest) = (board.narrowest_width(), board.widest_width(run.at))
   row = old_row else return Outcome {
     run,
@@ -209,6 +202,18 @@ fn revise_run(board: Stackup, run: Run, old_row: Row?) -> Outcome {
   if causes.is_empty() { return Outcome { run, row, causes } }
 
   Outcome { run, row: solve_row(run.key, inputs, narrowest, widest), causes }
+}
+
+fn inputs_of(board: Stackup, run: Run) -> Inputs {
+  require run.at < board.layers.size
+
+  Inputs {
+    target: run.target,
+    gap: run.gap,
+    copper: run.copper,
+    above: references.side(board.layers, run.at, run.region, :above),
+    below: references.side(board.layers, run.at, run.region, :below),
+  }
 }
 
 fn causes_to_solve(entry: Entry, now: Inputs, narrowest: Width, widest: Width?) -> List<Cause> {
@@ -304,4 +309,43 @@ pub proof fn names_are_ignored(
       and solve_row(layer, inputs, narrowest, widest) returns second {
     first.entry.solution == second.entry.solution
   }
+}
+
+// Listing a board's layers from the bottom up changes no new row's width, impedance or status.
+pub proof fn turning_over_is_ignored(board: Stackup, turned: Stackup, run: Run) {
+  require identical(turned.layers, board.layers.reversed())
+  require turned.minimum_width == board.minimum_width, board.has_room(), turned.has_room()
+  require run.at < board.layers.size
+
+  spec turned_run = Run { ..run, at: board.layers.size - 1 - run.at }
+  spec (narrowest, widest) = (board.narrowest_width(), board.widest_width(run.at))
+  claim turned.narrowest_width() == narrowest and turned.widest_width(turned_run.at) == widest
+  claim if inputs_of(board, run) returns inputs
+      and inputs_of(turned, turned_run) returns turned_inputs
+      and solve_row(run.key, inputs, narrowest, widest) returns first
+      and solve_row(run.key, turned_inputs, narrowest, widest) returns second {
+    first.entry.solution == second.entry.solution
+  }
+
+  prove identical(turned.layers[turned_run.at], board.layers[run.at])
+  if inputs_of(board, run) returns inputs and inputs_of(turned, turned_run) returns turned_inputs {
+    references.turning_over_swaps_sides(board.layers, run.at, run.region)
+    which_side_is_ignored(run.key, inputs, turned_inputs, narrowest, widest)
+  }
+}
+
+proof fn which_side_is_ignored(
+  key: Key,
+  inputs: Inputs,
+  swapped: Inputs,
+  narrowest: Width,
+  widest: Width?,
+) {
+  require swapped == Inputs { ..inputs, above: inputs.below, below: inputs.above }
+  claim if solve_row(key, inputs, narrowest, widest) returns first
+      and solve_row(key, swapped, narrowest, widest) returns second {
+    first.entry.solution == second.entry.solution
+  }
+
+  impedance.sides_can_be_swapped(inputs.copper, inputs.above, inputs.below, inputs.gap)
 }

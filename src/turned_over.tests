@@ -1,5 +1,4 @@
 // A board's widths don't depend on which way up it's listed.
-import ./revision
 import ./solver { Solution }
 import ./stackup { Micrometers, Permittivity, Stackup }
 import ./stackup_file
@@ -43,4 +42,49 @@ test "a pair that's just off midway goes by its nearer plane" {
 test "a midway pair's row from an earlier table is kept, though it would now be solved otherwise" {
   earlier = "{width_table.header(:classes)}\nS,p,r,238,100,90.02,ok,90,18,A,508,4.4,B,508,2.2\n"
   expect table_update.plan(stripline((508, 4.4), (508, 2.2)), :classes, earlier).text == earlier
+}
+
+// There are few choices, so that a trace is often midway between its planes.
+type Choice = Int where 0 <= it <= 2
+
+// A copper layer and the sheet above it. A signal is routed in `region`, and a plane is split
+// there.
+data Ply { is_plane: Bool, region: Choice, copper: Choice, sheet: Choice, er: Choice }
+
+fn board_of(layer_lines: [Text], signals: [Text]) -> Stackup {
+  stackup_file.parse("""
+    fabricator min_width_um=75
+    regions R0 R1 R2
+    {layer_lines.join("\n")}
+    class pair target_ohm=90 gap_um=100 layers={signals.join(",")} regions=R0,R1,R2
+    class single target_ohm=40 layers={signals.join(",")} regions=R0,R1,R2
+    end
+    """)
+}
+
+fn solutions(board: Stackup, kind: Kind) -> Map<width_table.Key, Solution> {
+  outcomes = table_update.plan(board, kind, []).outcomes
+  Map.of(outcomes, outcome => (outcome.run.key, outcome.row.entry.solution))
+}
+
+test "listing any board from the bottom up changes no width, impedance or status" (
+  plies: [Ply; 6],
+) {
+  var lines = List<Text>(), signals = List<Text>()
+  for at, ply in plies {
+    (sheet, er) = ([100, 100, 508][ply.sheet], [2.2, 3.5, 4.4][ply.er])
+    lines.push("dielectric thickness_um={sheet} er={er}")
+    copper = "L{at} copper_um={[18, 35, 70][ply.copper]}"
+    if ply.is_plane {
+      lines.push("plane {copper} split=R{ply.region}")
+    } else {
+      lines.push("signal {copper} target_ohm=50 region=R{ply.region} max_width_um=600")
+      signals.push("L{at}")
+    }
+  }
+
+  if signals.is_empty() { return }
+  kind = each(Kind.all)
+  expect solutions(board_of(lines.reversed(), signals), kind)
+    == solutions(board_of(lines, signals), kind)
 }
