@@ -18,6 +18,7 @@
 10. No row is wider than its layer's `max_width_um`.
 11. A newly solved row says `at_maximum` only if, without the limit, it would be wider or `too_wide`. Any other is just what it would be without the limit.
 12. While the watcher runs, a changed stackup that it can read has its tables up to date within 20 seconds, if it has no mistake and they can be written.
+13. Listing a board's layers from the bottom up changes no newly solved row's width, impedance or status.
 
 ## When a row is solved again
 - A row is known by its layer, and in the class table also by its class and region. Reordering only moves rows, and a row that nothing needs is dropped.

@@ -91,6 +91,8 @@ A separate draw, of about 1,600 pairs of each family, found one of FR-4 that was
 
 A pair's field stays closer to it than a single trace's, so unlike sheets on one side hurt it more, and a row doesn't record their order. For example, take a bare 100 ohm pair of 18 um copper and a 150 um gap, over sheets of 100 um (`er` 2.2) and 710 um (4.4). The table gives 509 um whichever is on top, where the field solver finds 110.2 ohms with the thin one on top, and 95.0 with the thick one.
 
+**A pair's width has a step where it's midway between two planes, if `er` differs on its two sides.** The formula gives more weight to the side with the nearer plane, and exactly midway, to the side with the lower `er`. Take a 90 ohm pair of 18 um copper and a 100 um gap, with 508 um of `er` 2.2 on one side and 508 um of 4.4 on the other. It's 220 um, and 238 um if the 2.2 sheet is 508.001 um, which is a step of 8%. The field solver finds 91.8 and 86.9 ohms for those widths. Over the survey's targets, gaps and copper, the largest step seen was 3% between `er` 3.9 and 4.6, and 11.5% between 2.2 and 4.6.
+
 ## What's proved
 These hold for any board that the stackup's reader returns, and any old tables. A row is one of either table.
 
@@ -111,6 +113,7 @@ These hold for any board that the stackup's reader returns, and any old tables. 
 - Every width, kept or new, is a whole number of micrometers, no less than the minimum and no more than its layer's `max_width_um`.
 - A new row says `at_maximum` exactly when its layer has a limit, and without that it would be wider or `too_wide`. Its width is then the limit, rounded down. Any other new row is just what it would be without the limit.
 - A row says `no_reference` exactly when it has no plane on either side.
+- Listing the board's layers from the bottom up changes no new row's width, impedance or status.
 - By the formulas, a new `ok` width is the nearer of two neighbors that the target lies between. A new row only says `too_wide` if a meter isn't wide enough. It only says `at_minimum` if the nearest whole width is below the minimum, or even 1 um is too wide.
 
 **The log**

@@ -30,11 +30,16 @@ pub fn CrossSection.of(
     (false, false) => return none
     (true, false) => :one(slab(above), slab(below))
     (false, true) => :one(slab(below), slab(above))
-    (true, true) if above.spacing <= below.spacing => :two(slab(above), slab(below))
+    (true, true) if is_nearer(above, below) => :two(slab(above), slab(below))
     (true, true) => :two(slab(below), slab(above))
   }
 
   CrossSection { copper: as_float(copper), planes, gap: gap.map(length => as_float(length)) }
+}
+
+// Of two planes that are equally far, the one behind the lower permittivity counts as nearer.
+fn is_nearer(side: Side, other: Side) -> Bool {
+  (side.spacing, side.er) < (other.spacing, other.er)
 }
 
 // The formulas can't tell which way is up.
