@@ -407,3 +407,25 @@ test "whichever call fails at the start, the program refuses to start or else re
     }
   })
 }
+
+test "wherever a watch is refused, the program exits with 1 and names the limit" with scenarios {
+  // The design ends up with six folders: two at the start, two made in the open and two in a closed
+  // one.
+  limit = each(0..=6)
+  with_board_in("team", () => {
+    main_host().edit_disk(disk => { disk.max_watches = limit })
+    process = start_watcher()
+    main_host().run_function(() => io.make_folders("design/rev1/old"))
+    wait(1s)
+    set_mode("design/team", 0)
+    with_more_rights(process, () => io.make_folders("design/team/rev2/old"))
+    wait(1s)
+    set_mode("design/team", 0o755)
+    wait(20s)
+    if limit < 6 {
+      expect process.exit_code() == 1 and process.stderr().contains("fs.inotify.max_user_watches")
+    } else {
+      expect process.exit_code() is none
+    }
+  })
+}
