@@ -51,3 +51,4 @@
 - A folder that can't be listed at the start, or when it arrives, gets one warning. It's tried again every 15 s, and whenever a folder's mode changes, and is watched as usual once it can be listed. A folder that's closed while it's already watched gets no warning.
 - While nothing changes, the log gains no lines, apart from an error at each retry of a refused read or write.
 - The program exits with 1 if the folder can't be watched, or is moved or removed, and with 2 for a wrong command line. The folder counts as moved once its path leads elsewhere, as when a folder above it is renamed or a link on the way is repointed. That's noticed within a second.
+- If a system limit stops the watch, the message names `fs.inotify.max_user_watches` and each other limit that it could be, since the program can't tell which it was.

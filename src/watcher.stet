@@ -27,6 +27,15 @@ FolderGone is Shown {
   fn text(self) -> LogLine { "the design folder was moved or removed" }
 }
 
+// The library gives one reason for all of these limits.
+pub data LimitReached {}
+
+LimitReached is Shown {
+  fn text(self) -> LogLine {
+    "can't watch the design folder, since a system limit was reached: most likely fs.inotify.max_user_watches, or else fs.inotify.max_user_instances, ulimit -n or fs.file-max"
+  }
+}
+
 // `watched` is the folder that `top` led to at the start. `due` says when to refresh each stackup
 // that's waiting for it.
 type Watcher {
@@ -38,6 +47,10 @@ type Watcher {
 
 // Runs until the task is canceled, or the folder can't be watched any longer.
 pub fn run(top: Path) {
+  watch_folder(top) catch io.Error { reason: :too_many, .. } { fail LimitReached {} }
+}
+
+fn watch_folder(top: Path) {
   watched = file_details.metadata(top, follow: true) else fail io.error(top, :missing)
 
   // The watch begins before the first listing, so that no save can fall between the two.
