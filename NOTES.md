@@ -1,7 +1,7 @@
 # Notes
 
 ## Open questions
-1. **What if a layer's limit is below the fabricator's minimum?** The ticket doesn't say. It would give a row the limit as its width, which rule 3 forbids, and the minimum would break rule 10. So it's a mistake on the `signal` line, which leaves both tables alone, as a gap below `min_gap_um` does. The two are compared once they're rounded, so a limit of 88.95 is refused with a minimum of 88.9, and one below 1 always is. That goes for a layer with no reference too.
+1. **Should the program outlive an I/O error in setting up the watch?** Setting it up lists every folder too, at the start and again when an unwatched folder becomes readable. An I/O error there ends the program with 1, as "the folder can't be watched", and so can closing the design folder itself. Only a listing that gets the warning "can't look in a folder" is tried again.
 
 ## Rules that must always hold
 "A row" is one of either table. Its region is its layer's in the width table, and its own in the class table.
@@ -28,7 +28,7 @@
 - The dielectric on a side with no reference counts as a spacing, so a change to that cover solves the row again.
 - A line whose status contradicts its own planes counts as damaged, and is solved again. So you can't type in a width where there's no plane.
 - Otherwise a kept row isn't checked against the formulas. A width, an impedance or a status that's edited by hand is believed, so an `at_minimum` row is only kept while its width is the minimum, and an `at_maximum` row while it's the limit.
-- A change to a table starts no refresh, and nor does its removal. To have a row solved again, delete it and save the stackup.
+- A change to a table starts no refresh, and nor does its removal, so a table that's put back stays until its stackup's next save. So does the lack of one, once another file that had its name is gone. To have a row solved again, delete it and save the stackup.
 
 ## Other rules
 - The spacing to a plane includes the copper of the signal layers and split planes on the way. A cover counts only its dielectric.
@@ -36,6 +36,7 @@
 - Layers, planes, classes and regions are known by name. A renamed layer or class gets new rows, and a renamed plane is a changed reference.
 - A name is one word, with no comma, `"`, `=` or `#`, and doesn't begin with `+`, `-` or `@`. Case matters, and no two copper layers share a name. Nor do two classes, but a class may share its name with a layer or a region.
 - Lengths are above 0 and at most a meter, targets are above 0 and at most 10,000 ohms, and `er` is from 1 to 10,000. A fractional minimum is rounded up, and a fractional limit down. `min_gap_um` isn't rounded, and a gap may equal it.
+- A limit below the minimum, once both are rounded, is a mistake on its `signal` line, even if it's the minimum that was raised or the layer has no reference. So a limit of 88.95 is refused with a minimum of 88.9, and one below 1 always is.
 - A class's unknown layer or narrow gap, or a limit below the minimum, is only reported once the rest of the file is whole and has no mistake.
 - A row whose status isn't `ok` gets a warning at every save.
 - All the files are UTF-8, though a stackup's comments may hold other bytes, such as a Latin-1 µ.

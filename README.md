@@ -25,6 +25,10 @@ Its three rows that were wider are held at 300 um, and each gets a warning at ev
     info: solved layer="TOP" width_um=300 because="width limit is now 300 um, and the width was 1179 um" file="board.stackup"
     warn: the target needs a trace above the layer's width limit layer="TOP" impedance_ohm="92.68" file="board.stackup"
 
+A save is normally handled in about 0.1 s. Linux doesn't report every one, such as a save through another hard link, so the watcher also sweeps the whole folder every 15 s, and those tables are up to date within 20 s. A folder that it can't list is tried again in each sweep, and watched as usual once it can be.
+
+Each folder takes one inotify watch. If there are none left, the program exits with 1, and the limit to raise is `fs.inotify.max_user_watches`.
+
 ## The stackup file
 List the layers from the top of the board down, as [example/board.stackup](example/board.stackup) does. Lengths are in micrometers, numbers may have three decimal places, and `#` begins a comment. After a region's name, or a layer's in a class, it needs a space before it.
 
@@ -138,6 +142,7 @@ These hold for any board that the stackup's reader returns, and any old tables. 
 - That impedance falls as a trace widens, which makes the nearer neighbor the best of all widths, and that a new minimum only rewrites a row to change its width.
 - The log's words, warnings and counts. src/model.tests compares them and both tables with a plain model, over random edits.
 - That no stackup makes the program panic.
-- Finding stackups, naming their tables, which files are passed over when there are no classes, retries, noticing saves or a moved folder, two watchers at once, a kill, a full disk and a power cut.
+- That tables catch up within 20 s of a save that isn't reported, a closed folder's opening or a failed listing, and that the log is quiet while nothing changes. src/watcher.tests tries random saves, links, moves and modes, and a failure of each call at the start.
+- Finding stackups, naming their tables, which files are passed over when there are no classes, retries, noticing saves or a moved folder, two watchers at once, running out of watches, a kill, a full disk and a power cut.
 
 Nothing checks a kept row's width, impedance or status against the formulas, so a hand edit to those is believed, within the minimum and the layer's limit.

@@ -1,4 +1,5 @@
 # Reviews
+Both bugs below have since been fixed. Of the questions, only the two on accuracy are still open.
 
 ## 2027-01-07, after width limits (4146dac)
 One minor bug, in noticing saves. None was found in the references, the widths or the limits.
