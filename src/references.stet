@@ -197,7 +197,6 @@ pub proof fn turning_over_swaps_sides(layers: [Layer], at: Size, region: Str) {
   claim side(turned, turned_at, region, :below) == side(layers, at, region, :above)
 
   below_becomes_above(layers, turned, at, turned_at, region)
-  reversed_twice(layers)
   below_becomes_above(turned, layers, turned_at, at, region)
 }
 

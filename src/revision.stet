@@ -327,7 +327,6 @@ pub proof fn turning_over_is_ignored(board: Stackup, turned: Stackup, run: Run) 
     first.entry.solution == second.entry.solution
   }
 
-  prove identical(turned.layers[turned_run.at], board.layers[run.at])
   if inputs_of(board, run) returns inputs and inputs_of(turned, turned_run) returns turned_inputs {
     references.turning_over_swaps_sides(board.layers, run.at, run.region)
     which_side_is_ignored(run.key, inputs, turned_inputs, narrowest, widest)
