@@ -28,7 +28,7 @@
 - The dielectric on a side with no reference counts as a spacing, so a change to that cover solves the row again.
 - A line whose status contradicts its own planes counts as damaged, and is solved again. So you can't type in a width where there's no plane.
 - Otherwise a kept row isn't checked against the formulas. A width, an impedance or a status that's edited by hand is believed, so an `at_minimum` row is only kept while its width is the minimum, and an `at_maximum` row while it's the limit.
-- A change to a table starts no refresh, and nor does its removal, so a table that's put back stays until its stackup's next save. So does the lack of one, once another file that had its name is gone. To have a row solved again, delete it and save the stackup.
+- A change to a table starts no refresh, and nor does its removal, so a table that's put back stays until its stackup's next save. If another file had the table's name, removing it doesn't bring the table until then either. To have a row solved again, delete it and save the stackup.
 
 ## Other rules
 - The spacing to a plane includes the copper of the signal layers and split planes on the way. A cover counts only its dielectric.
