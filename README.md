@@ -49,7 +49,7 @@ A layer's `max_width_um` is rounded down to a whole micrometer. It limits the la
 A mistake is logged with its line, and leaves both tables as they were. A class's mistakes include another class's name, an unknown region, a layer that isn't a signal layer, a list that's empty or repeats a name, and a gap below `min_gap_um`.
 
 ## The tables
-The width table has a row for each signal layer. Each row has a `width_um`, the `impedance_ohm` that this width gives, and a `status`. The other columns are what it was solved from, so edits that you make while the watcher is stopped are handled in the same way when it starts. NOTES.md says exactly when a row changes.
+The width table has a row for each signal layer. Each row has a `width_um`, the `impedance_ohm` that this width gives, and a `status`. The other columns are what it was solved from, so edits that you make while the watcher is stopped are handled in the same way when it starts. "What's proved" says exactly when a row changes.
 
 | Status | Meaning |
 |-|-|
@@ -138,7 +138,7 @@ These hold for any board that the stackup's reader returns, and any old tables. 
 - That the stackup's reader accepts a good file, and gets its names and numbers right, limits included. Also that it refuses a class's other mistakes, such as a repeated name or a narrow gap.
 - That a pair is never wider than a single trace of half its target, and never narrower for a wider gap. The formula is built that way, and is tried on boards of every magnitude.
 - That a well-formed line of the old table is taken for a row, and not dropped. Also which line ending a new row gets, and that a byte-order mark stays.
-- The formulas and the `impedance_ohm` column. The accuracy given above wasn't measured on rows that are held at a limit, and one of those was 7% off with FR-4 alone (see REVIEWS.md).
+- The formulas and the `impedance_ohm` column. The accuracy given above wasn't measured on rows that are held at a limit, and one of those was 7% off with FR-4 alone.
 - That impedance falls as a trace widens, which makes the nearer neighbor the best of all widths, and that a new minimum only rewrites a row to change its width.
 - The log's words, warnings and counts. src/model.tests compares them and both tables with a plain model, over random edits.
 - That no stackup makes the program panic.
