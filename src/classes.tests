@@ -3,17 +3,15 @@ import file_details
 import io
 import system { FakeDisk, FakeLog }
 import ./design_folder
-import ./samples { six_layers }
+import ./samples { example, split_example, without_classes }
 
 with Fs, Disk, FileInfo, FileControl = FakeDisk.new(), Log = FakeLog.new()
 
 const header = "layer,class,region,width_um,gap_um,impedance_ohm,status,target_ohm,copper_um,"
   + "plane_above,spacing_above_um,er_above,plane_below,spacing_below_um,er_below"
 
-const ddr = "class ddr target_ohm=40 layers=IN1,TOP regions=cpu,rf\n"
-const usb = "class usb target_ohm=90 gap_um=150 layers=TOP,IN1,BOTTOM\n"
-const with_ddr = six_layers.replace("end", ddr + "end")
-const with_both = six_layers.replace("end", ddr + usb + "end")
+const with_no_class = without_classes(example)
+const with_ddr = example.replace("class usb", "# ")
 
 const widths_path = "design/board.widths.csv"
 const classes_path = "design/board.classes.csv"
@@ -35,7 +33,7 @@ fn save(stackup: Str, name: Str = "board.stackup") {
 
 // Also checks the counts in the log's last line, and that the classes leave the width table alone.
 fn save_expecting(stackup: Str, counts: Str) {
-  save(stackup.replace("class ", "# "), "plain.stackup")
+  save(without_classes(stackup), "plain.stackup")
   save(stackup)
   expect widths() == io.read_text("design/plain.widths.csv")
   expect Log.lines.last() == "info: the table is up to date {counts} file=\"board.stackup\""
@@ -45,7 +43,7 @@ fn save_expecting(stackup: Str, counts: Str) {
 fn logged(words: Str) -> List<Text> { Log.lines.filter(line => line.contains(words)) }
 
 test "a board has no class table until it has a class" {
-  save_expecting(six_layers, "solved=3 kept=0")
+  save_expecting(with_no_class, "solved=3 kept=0")
   expect not io.exists(classes_path)
 
   save_expecting(with_ddr, "solved=4 kept=3")
@@ -64,7 +62,7 @@ test "a board has no class table until it has a class" {
 
 test "a pair's widths are near a field solver's, and swapping two classes only moves rows" {
   save(with_ddr)
-  save_expecting(with_both, "solved=3 kept=7")
+  save_expecting(example, "solved=3 kept=7")
   before = rows()
   for (at, place, low, high) in [
     (2, "TOP,usb,rf", 113, 149),
@@ -76,14 +74,14 @@ test "a pair's widths are near a field solver's, and swapping two classes only m
     expect cell(row, 4) == "150" and cell(row, 6) == "ok"
   }
 
-  save_expecting(with_both.replace(ddr + usb, usb + ddr), "solved=0 kept=10")
+  ddr = example.lines().first_where(line => line.starts_with("class ddr")) else panic("it has ddr")
+  save_expecting(example.replace(ddr, "").replace("end", "{ddr}\nend"), "solved=0 kept=10")
   expect rows() == [2, 0, 1, 5, 3, 4, 6].map(at => before[at])
 }
 
 test "a split reaches the rows in its region, and those with no plane left lose their widths" {
-  save(with_both)
-  split = with_both.replace("GND1", "GND1 split=rf")
-  save_expecting(split, "solved=4 kept=6")
+  save(example)
+  save_expecting(split_example, "solved=4 kept=6")
   expect logged("passing over GND1, split in rf").map(line => copy line.cut_text(" width_um").0)
     == [
       `info: solved layer="TOP"`,
@@ -96,7 +94,7 @@ test "a split reaches the rows in its region, and those with no plane left lose 
   expect rows()[4] == "IN1,ddr,rf,689,,40,ok,40,17.5,,320,4.235,PWR,300,4.2"
 
   save_expecting(
-    split.replace("split=cpu", "split=cpu,rf").replace("GND2", "GND2 split=rf"),
+    split_example.replace("split=cpu", "split=cpu,rf").replace("GND2", "GND2 split=rf"),
     "solved=4 kept=6",
   )
   expect rows().filter_map(row => if row.cut_text(",no_reference") is (start, some(_)) {
@@ -113,9 +111,9 @@ test "a split reaches the rows in its region, and those with no plane left lose 
 }
 
 test "a wider gap widens just its own rows, and a class with no regions follows its layer's" {
-  save(with_both)
+  save(example)
   before = rows()
-  wider = with_both.replace("gap_um=150", "gap_um=200")
+  wider = example.replace("gap_um=150", "gap_um=200")
   save_expecting(wider, "solved=3 kept=7")
   after = rows()
   expect [2, 5, 6].all(at => width(after[at]) > width(before[at]))
@@ -134,9 +132,9 @@ test "a wider gap widens just its own rows, and a class with no regions follows 
 }
 
 test "a higher minimum holds the class rows below it, and lowering it again restores them" {
-  save(with_both)
+  save(example)
   before = (widths(), classes())
-  save_expecting(with_both.replace("=75", "=240"), "solved=7 kept=3")
+  save_expecting(example.replace("=75", "=240"), "solved=7 kept=3")
   for row in rows() {
     is_held = not row.starts_with("IN1,ddr")
     expect (width(row) == 240) == is_held and (cell(row, 6) == "at_minimum") == is_held
@@ -144,13 +142,13 @@ test "a higher minimum holds the class rows below it, and lowering it again rest
     expect logged(warning).size == if is_held { 1 } else { 0 }
   }
 
-  save_expecting(with_both, "solved=7 kept=3")
+  save_expecting(example, "solved=7 kept=3")
   expect (widths(), classes()) == before
 }
 
 test "a mistake on a class's line changes neither table" {
-  save(with_both)
-  limited = with_both.replace("=75", "=75 min_gap_um=150")
+  save(example.replace("min_gap_um=100", ""))
+  limited = example.replace("min_gap_um=100", "min_gap_um=150")
   save_expecting(limited, "solved=0 kept=10")
   before = (widths(), classes())
   (from, to) = each(
@@ -166,22 +164,22 @@ test "a mistake on a class's line changes neither table" {
   save(limited.replace(from, to).replace("thickness_um=200", "thickness_um=210"))
   expect Log.lines is [line]
     and line.starts_with("error: the stackup has a mistake")
-    and line.contains("line=17 ")
+    and line.contains("line=19 ")
   expect (widths(), classes()) == before
 }
 
 test "with no classes left, only the header stays, as it was written" {
-  save(with_both)
+  save(example)
   (mark, ending) = (each("", "\u{feff}"), each("\n", "\r\n"))
   io.save(classes_path, mark + classes().replace("\n", ending))
-  save_expecting(six_layers, "solved=0 kept=3")
+  save_expecting(with_no_class, "solved=0 kept=3")
   expect classes() == "{mark}{header}{ending}" and logged("dropping a row").size == 7
 }
 
 test "someone else's file is only an error once there's a class, and doesn't stop the width table" {
-  save(six_layers)
+  save(with_no_class)
   io.save(classes_path, "net,class\n")
-  save_expecting(six_layers, "solved=0 kept=3")
+  save_expecting(with_no_class, "solved=0 kept=3")
 
   save(with_ddr.replace("target_ohm=55", "target_ohm=40"))
   expect logged("error") is [line] and line.contains(`table="board.classes.csv"`)
@@ -190,7 +188,7 @@ test "someone else's file is only an error once there's a class, and doesn't sto
 }
 
 test "a link or a folder in one table's place doesn't stop the other" {
-  save(with_both)
+  save(example)
   (blocked, free) = each(("widths", "classes"), ("classes", "widths"))
   io.rename("design/board.{blocked}.csv", "design/other")
   other = io.read("design/other")
@@ -200,7 +198,7 @@ test "a link or a folder in one table's place doesn't stop the other" {
     io.make_folders("design/board.{blocked}.csv")
   }
 
-  save(with_both.replace("thickness_um=200", "thickness_um=210"))
+  save(example.replace("thickness_um=200", "thickness_um=210"))
   expect logged("error") is [line] and line.contains("board.{blocked}.csv")
   expect io.read_text("design/board.{free}.csv").contains("GND1,210,")
     and io.read("design/other") == other
@@ -208,7 +206,7 @@ test "a link or a folder in one table's place doesn't stop the other" {
 }
 
 test "with no classes, an empty file, a link or a folder of that name is passed over silently" {
-  save(with_both)
+  save(example)
   io.rename(classes_path, "design/other")
   other = io.read("design/other")
   place = each("empty", "link", "folder")
@@ -216,15 +214,15 @@ test "with no classes, an empty file, a link or a folder of that name is passed 
   if place == "link" { file_details.make_symlink("other", classes_path) }
   if place == "folder" { io.make_folders(classes_path) }
 
-  save_expecting(six_layers, "solved=0 kept=3")
+  save_expecting(with_no_class, "solved=0 kept=3")
   expect Log.lines.size == 1 and io.read("design/other") == other
   if place == "empty" { expect classes() == "" }
 }
 
 test "a damaged class row is solved again, and one that's edited by hand is kept" {
-  save(with_both)
+  save(example)
   by_hand = classes().replace("TOP,ddr,rf,235,", "TOP,ddr,rf,0999,").replace("4.2\n", "4.2\r\n")
   io.save(classes_path, by_hand.bytes.replace("TOP,ddr,cpu", [0xb5]))
-  save_expecting(with_both, "solved=1 kept=9")
+  save_expecting(example, "solved=1 kept=9")
   expect classes() == by_hand and logged(`isn't a row line=2 table="board.classes.csv"`).size == 1
 }

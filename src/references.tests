@@ -1,6 +1,7 @@
 import ./stackup_file
 
-const six_layers = """
+// GND is split in rf, and both planes are in io.
+const two_splits = """
   fabricator min_width_um=75
   regions cpu rf io
   dielectric thickness_um=20 er=3.5
@@ -21,14 +22,14 @@ const inner = 5
 const bottom = 9
 
 test "the nearest plane on each side is chosen" {
-  layers = stackup_file.parse(six_layers).layers
+  layers = stackup_file.parse(two_splits).layers
   expect side(layers, inner, "cpu", :above) == Side { plane: "GND", spacing: 200, er: 4 }
   expect side(layers, inner, "cpu", :below) == Side { plane: "PWR", spacing: 300, er: 3 }
   expect passed_over(layers, inner, "cpu", each(Direction.all)).is_empty()
 }
 
 test "a split plane is passed over, and the copper on the way adds to the spacing" {
-  layers = stackup_file.parse(six_layers).layers
+  layers = stackup_file.parse(two_splits).layers
 
   // 600 / (100/4 + 200/4 + 300/3) = 3.4286
   expect side(layers, top, "rf", :below) == Side { plane: "PWR", spacing: 636, er: 3.429 }
@@ -36,14 +37,14 @@ test "a split plane is passed over, and the copper on the way adds to the spacin
 }
 
 test "there's no reference if every plane on that side is split" {
-  layers = stackup_file.parse(six_layers).layers
+  layers = stackup_file.parse(two_splits).layers
   expect side(layers, top, "io", :below) == Side { plane: none, spacing: 900, er: 4 }
   expect side(layers, bottom, "io", :above).plane is none
   expect passed_over(layers, bottom, "io", :above) == ["GND", "PWR"]
 }
 
 test "an outer layer is bare, or covered by its solder mask" {
-  layers = stackup_file.parse(six_layers).layers
+  layers = stackup_file.parse(two_splits).layers
   expect side(layers, top, "cpu", :above) == Side { plane: none, spacing: 20, er: 3.5 }
   expect side(layers, bottom, "cpu", :below) == Side { plane: none, spacing: 0, er: 1 }
 }

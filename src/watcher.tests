@@ -3,17 +3,16 @@ import file_details
 import io
 import server/scenarios { HostProcess, main_host, read_file, start_command, wait, write_file }
 import ./main
-import ./samples { ten_rows }
+import ./samples { example, limited, split_example }
 import ./stackup_file
 import ./table_update
 
-const with_split = ten_rows.replace("plane GND1", "plane GND1 split=rf")
 const top_after_split = "\nTOP,1179,50,ok,50,35,,20,3.5,PWR,635,4.247\n"
 
 // Runs a scene that has the board at a.stackup in this folder of the design.
 fn with_board_in(folder: Str, scene: fn()) {
   path = "design/{folder}/a.stackup"
-  scenarios.run(main.main, autostart: false, files: [(path, ten_rows)], scene)
+  scenarios.run(main.main, autostart: false, files: [(path, example)], scene)
 }
 
 fn start_watcher() -> HostProcess {
@@ -55,7 +54,7 @@ test "a save in place reaches the tables of both copies that cp -al makes" with 
 
     wait(1s)
     log = logged_during(process, () => {
-      save_in_place("design/rev2/a.stackup", with_split)
+      save_in_place("design/rev2/a.stackup", split_example)
       wait(20s)
     })
 
@@ -71,7 +70,7 @@ test "a save in place reaches the tables of both copies that cp -al makes" with 
 
 // The simulated disk reports a write under the file's first name, so that's the one outside.
 fn start_with_outside_link() -> HostProcess {
-  write_file("outside", ten_rows)
+  write_file("outside", example)
   scenarios.remove_file("design/rev1/a.stackup")
   link("outside", "design/rev1/a.stackup")
   start_watcher()
@@ -81,11 +80,11 @@ test "a save through a link outside the folder is noticed, even if it keeps the 
     with scenarios {
   with_board_in("rev1", () => {
     process = start_with_outside_link()
-    save_in_place("outside", with_split)
+    save_in_place("outside", split_example)
     wait(20s)
     expect widths("rev1").contains(top_after_split)
 
-    save_in_place("outside", with_split.replace("target_ohm=55", "target_ohm=50"))
+    save_in_place("outside", split_example.replace("target_ohm=55", "target_ohm=50"))
     wait(20s)
     expect process.stderr().contains("solved=1 kept=9")
   })
@@ -100,7 +99,7 @@ test "a new link isn't a save, but a save through it is, even if the text is the
     link("outside", "another")
     expect logged_during(process, () => wait(40s)).is_empty() and widths("rev1") == ""
 
-    save_in_place("outside", ten_rows)
+    save_in_place("outside", example)
     wait(20s)
     expect widths("rev1") == before
   })
@@ -137,7 +136,7 @@ test "folders that were renamed or made in a closed one catch up and are watched
     with_more_rights(process, () => {
       io.rename("design/team/rev1", "design/team/rev2")
       io.make_folders("design/team/rev3")
-      io.save("design/team/rev3/a.stackup", ten_rows)
+      io.save("design/team/rev3/a.stackup", example)
     })
 
     wait(each(1s, 40s))
@@ -148,7 +147,7 @@ test "folders that were renamed or made in a closed one catch up and are watched
       and classes("team/rev3") == classes("team/rev2")
 
     for folder in ["team/rev2", "team/rev3"] {
-      write_file("design/{folder}/a.stackup", with_split)
+      write_file("design/{folder}/a.stackup", split_example)
       wait(200ms)
       expect widths(folder).contains(top_after_split)
     }
@@ -158,15 +157,11 @@ test "folders that were renamed or made in a closed one catch up and are watched
 test "a folder that stays closed adds nothing to the log, and a table that's put back stays"
     with scenarios {
   with_board_in("rev1", () => {
-    write_file("design/closed/a.stackup", ten_rows)
+    write_file("design/closed/a.stackup", example)
     set_mode("design/closed", 0)
     process = start_watcher()
     earlier = widths("rev1")
-    write_file(
-      "design/rev1/a.stackup",
-      with_split.replace("signal TOP", "signal TOP max_width_um=300"),
-    )
-
+    write_file("design/rev1/a.stackup", limited(split_example, "TOP", "300"))
     wait(1s)
     expect process.stderr().count("can't look in a folder") == 1
     expect process.stderr().count("above the layer's width limit") == 3
@@ -242,7 +237,7 @@ fn start_with_failed_listing(folder: Str) -> HostProcess {
 test "a folder whose listing failed at the start is tried again" with scenarios {
   with_board_in("rev1", () => {
     start_watcher().signal(:kill)
-    write_file("design/rev1/a.stackup", with_split)
+    write_file("design/rev1/a.stackup", split_example)
     process = start_with_failed_listing("rev1")
     expect widths("rev1").contains("\nTOP,153,")
     wait(19s)
@@ -393,8 +388,8 @@ test "whichever call fails at the start, the program refuses to start or else re
   calls = each(0..=160)
   with_board_in("team/rev1", () => {
     start_watcher().signal(:kill)
-    write_file("design/team/rev1/a.stackup", with_split)
-    write_file("design/a.stackup", ten_rows)
+    write_file("design/team/rev1/a.stackup", split_example)
+    write_file("design/a.stackup", example)
     process = start_with_error_after(calls)
 
     // The last choice shows that there are enough of them.

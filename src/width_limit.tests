@@ -2,24 +2,9 @@
 import io
 import system { FakeDisk, FakeLog }
 import ./design_folder
-import ./samples { six_layers }
+import ./samples { example, limited, split_example }
 
 with Fs, Disk, FileInfo, FileControl = FakeDisk.new(), Log = FakeLog.new()
-
-const board = six_layers.replace(
-  "end",
-  """
-    class ddr target_ohm=40 layers=IN1,TOP regions=cpu,rf
-    class usb target_ohm=90 gap_um=150 layers=TOP,IN1,BOTTOM
-    end
-    """,
-)
-
-const split = board.replace("GND1", "GND1 split=rf")
-
-fn limited(stackup: Str, layer: Str, limit: Str) -> Text {
-  stackup.replace("signal {layer}", "signal {layer} max_width_um={limit}")
-}
 
 fn tables() -> Text {
   io.read_text("design/board.widths.csv") + io.read_text("design/board.classes.csv")
@@ -51,16 +36,16 @@ fn warning(fields: Str) -> Text {
 }
 
 test "a limit that every row fits changes neither table" {
-  save(board)
+  save(example)
   before = tables()
-  save_expecting(limited(board, "TOP", "300"), "solved=0 kept=10")
+  save_expecting(limited(example, "TOP", "300"), "solved=0 kept=10")
   expect tables() == before and logged("warn").is_empty()
 }
 
 test "a split holds the limited layer's rows, in both tables, and no other layer's" {
-  save(limited(board, "TOP", "300"))
+  save(limited(example, "TOP", "300"))
   before = tables()
-  save_expecting(limited(split, "TOP", "300"), "solved=4 kept=6")
+  save_expecting(limited(split_example, "TOP", "300"), "solved=4 kept=6")
   expect new_rows(before) == [
     "TOP,300,92.68,at_maximum,50,35,,20,3.5,PWR,635,4.247",
     "TOP,ddr,rf,300,,92.68,at_maximum,40,35,,20,3.5,PWR,635,4.247",
@@ -76,20 +61,20 @@ test "a split holds the limited layer's rows, in both tables, and no other layer
 }
 
 test "held rows follow the limit, which is rounded down, until they fit or it's removed" {
-  save(limited(split, "TOP", "300"))
-  save_expecting(limited(split, "TOP", "300.999"), "solved=0 kept=10")
-  save_expecting(limited(split, "TOP", "394.9"), "solved=3 kept=7")
+  save(limited(split_example, "TOP", "300"))
+  save_expecting(limited(split_example, "TOP", "300.999"), "solved=0 kept=10")
+  save_expecting(limited(split_example, "TOP", "394.9"), "solved=3 kept=7")
   expect logged(`because="width limit is now 394 um, and the width was 300 um"`).size == 3
   expect has_row("TOP,394,84.06,at_maximum,") and has_row("TOP,ddr,rf,394,,84.06,at_maximum,")
   expect has_row("TOP,usb,rf,394,150,90.01,ok,")
 
-  save_expecting(split, "solved=2 kept=8")
+  save_expecting(split_example, "solved=2 kept=8")
   expect logged(`because="width limit is now none, and the width was 394 um"`).size == 2
   expect has_row("TOP,1179,50,ok,") and has_row("TOP,ddr,rf,1699,,40.01,ok,")
 }
 
 test "a row with no reference has no width, whatever the limit" {
-  held = limited(split, "TOP", "300")
+  held = limited(split_example, "TOP", "300")
   save(held)
   before = tables()
   bare = held.replace("split=cpu", "split=cpu,rf").replace("GND2", "GND2 split=rf")
@@ -100,23 +85,23 @@ test "a row with no reference has no width, whatever the limit" {
 }
 
 test "a row that's just as wide as the limit is ok, and a held one is warned of at every save" {
-  save(board)
-  save_expecting(limited(board, "IN1", "299"), "solved=1 kept=9")
+  save(example)
+  save_expecting(limited(example, "IN1", "299"), "solved=1 kept=9")
   expect logged(`because="width limit is now 299 um, and the width was 383 um"`).size == 1
   expect has_row("IN1,ddr,cpu,299,,45.62,at_maximum,") and has_row("IN1,ddr,rf,299,,40,ok,")
   warnings = [warning(`layer="IN1" class="ddr" region="cpu" impedance_ohm="45.62"`)]
   expect logged("warn") == warnings
 
-  save_expecting(limited(board, "IN1", "299"), "solved=0 kept=10")
+  save_expecting(limited(example, "IN1", "299"), "solved=0 kept=10")
   expect logged("warn") == warnings
 
-  save_expecting(limited(board, "IN1", "298"), "solved=2 kept=8")
+  save_expecting(limited(example, "IN1", "298"), "solved=2 kept=8")
   expect has_row("IN1,ddr,cpu,298,,45.69,at_maximum,")
     and has_row("IN1,ddr,rf,298,,40.08,at_maximum,")
 }
 
 test "a row that's too wide gets the limit as its width, for as long as there is one" {
-  unreachable = board.replace("target_ohm=55", "target_ohm=0.01")
+  unreachable = example.replace("target_ohm=55", "target_ohm=0.01")
   save(unreachable)
   before = tables()
   expect has_row("BOTTOM,,,too_wide,")
@@ -130,18 +115,18 @@ test "a row that's too wide gets the limit as its width, for as long as there is
 }
 
 test "a mistake in a limit is reported with its line, and changes neither table" {
-  save(board)
+  save(example)
   before = tables()
   (start, limit, number) = each(
-    ("signal TOP", "wide", 5),
-    ("signal TOP", "1000001", 5),
-    ("signal TOP", "74.999", 5),
-    ("class usb", "300", 17),
-    ("plane GND1", "300", 7),
+    ("signal TOP", "wide", 6),
+    ("signal TOP", "1000001", 6),
+    ("signal TOP", "74.999", 6),
+    ("class usb", "300", 19),
+    ("plane GND1", "300", 8),
   )
 
   // The split would have changed both.
-  save(split.replace(start, "{start} max_width_um={limit}"))
+  save(split_example.replace(start, "{start} max_width_um={limit}"))
   expect Log.lines is [line]
     and line.starts_with("error: the stackup has a mistake")
     and line.contains("line={number} ")
@@ -149,20 +134,20 @@ test "a mistake in a limit is reported with its line, and changes neither table"
 }
 
 test "a width that's edited by hand is only believed up to the limit" {
-  save(limited(board, "TOP", "300"))
+  save(limited(example, "TOP", "300"))
   path: Path = "design/board.widths.csv"
   solved = io.read_text(path)
   io.save(path, solved.replace("TOP,153,", "TOP,300,"))
-  save_expecting(limited(board, "TOP", "300"), "solved=0 kept=10")
+  save_expecting(limited(example, "TOP", "300"), "solved=0 kept=10")
 
   io.save(path, solved.replace("TOP,153,", "TOP,301,"))
-  save_expecting(limited(board, "TOP", "300"), "solved=1 kept=9")
+  save_expecting(limited(example, "TOP", "300"), "solved=1 kept=9")
   expect io.read_text(path) == solved
 }
 
 test "a held row that the minimum and the limit both move past has both as causes" {
-  save(limited(split, "TOP", "300"))
-  save(limited(split, "TOP", "400").replace("=75", "=350"))
+  save(limited(split_example, "TOP", "300"))
+  save(limited(split_example, "TOP", "400").replace("=75", "=350"))
   expect logged(
     `because="fabricator's minimum is now 350 um, and the width was 300 um; `
       + `width limit is now 400 um, and the width was 300 um"`
