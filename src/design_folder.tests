@@ -1,4 +1,5 @@
 import system { FakeDisk, FakeLog }
+import ./fake_folder { logged, save, widths, widths_path }
 import ./samples { edited, five_layers }
 import ./stackup { Micrometers, Ohms, Permittivity }
 import ./sweeper { Sweeper }
@@ -10,17 +11,6 @@ fn disk_with_board() -> FakeDisk {
 }
 
 with Fs, Disk, FileInfo, FileControl = disk_with_board(), Log = FakeLog.new()
-
-fn table() -> Text { io.read_text("design/a.widths.csv") }
-
-// Saves the stackup and refreshes its table. The log then has only what that refresh wrote.
-fn save(stackup: Str) {
-  io.save("design/a.stackup", stackup)
-  Log.lines.clear()
-  _ = refresh("design", "a.stackup")
-}
-
-fn logged(words: Str) -> Bool { Log.lines.any(line => line.contains(words)) }
 
 test "stackups are found at any depth, apart from hidden files and .git" {
   for path in [
@@ -36,7 +26,7 @@ test "stackups are found at any depth, apart from hidden files and .git" {
 
 test "a first table has a row for each signal layer" {
   save(five_layers)
-  expect table().lines() == [
+  expect widths().lines() == [
     width_table.header(:widths),
     "TOP,173,49.93,ok,50,35,,0,1,GND,100,4.2",
     "IN1,189,50.03,ok,50,18,GND,200,4.4,PWR,300,4.4",
@@ -46,9 +36,9 @@ test "a first table has a row for each signal layer" {
 
 test "an edit rewrites one row, and the log says why" {
   save(five_layers)
-  before = table().lines().map(line => "{line}")
+  before = widths().lines().map(line => "{line}")
   save(edited("thickness_um=100", "thickness_um=120"))
-  after = table()
+  after = widths()
   expect after.lines()[1] != before[1] and after.lines()[2..].join("\n") == before[2..].join("\n")
   expect Log.lines == [
     `info: solved layer="TOP" width_um=211 because="spacing below to GND changed from 100 to 120 um" file="a.stackup"`,
@@ -74,38 +64,38 @@ test "each kept row keeps its own line ending, and a solved one takes the header
   save(five_layers)
   (first, second, third, fourth) =
     (each("\n", "\r\n"), each("\n", "\r\n"), each("\n", "\r\n"), each("\n", "\r\n", ""))
-  fresh = table()
+  fresh = widths()
   lines = fresh.lines()
   kept = "{lines[2]}{third}{lines[3]}{fourth}"
   mixed = "{lines[0]}{first}{lines[1]}{second}{kept}"
-  io.save("design/a.widths.csv", mixed)
+  io.save(widths_path, mixed)
   save(five_layers)
-  expect table() == mixed
+  expect widths() == mixed
 
   save(edited("thickness_um=100", "thickness_um=120"))
-  expect table() == "{lines[0]}{first}TOP,211,49.98,ok,50,35,,0,1,GND,120,4.2{first}{kept}"
+  expect widths() == "{lines[0]}{first}TOP,211,49.98,ok,50,35,,0,1,GND,120,4.2{first}{kept}"
 }
 
 test "a mistake in the stackup leaves the table alone" {
   save(five_layers)
-  before = table()
+  before = widths()
   save(edited("er=4.1", "er=four"))
-  expect table() == before and logged("line=10 problem=\"er must be a number")
+  expect widths() == before and logged("line=10 problem=\"er must be a number")
 }
 
 test "someone else's file is never overwritten" {
   other = concat([each("net,width\n".bytes, [0xff, 0xfe, 'l', 0])])
-  io.save("design/a.widths.csv", other)
+  io.save(widths_path, other)
   save(five_layers)
-  expect io.read("design/a.widths.csv") == other and logged("another kind of file")
+  expect io.read(widths_path) == other and logged("another kind of file")
 }
 
 test "a damaged row is solved again, and a repeated one is dropped" {
   save(five_layers)
-  before = table()
-  io.save("design/a.widths.csv", before.replace("TOP,", "TOP,x") + "{before.lines()[2]}\n")
+  before = widths()
+  io.save(widths_path, before.replace("TOP,", "TOP,x") + "{before.lines()[2]}\n")
   save(five_layers)
-  expect table() == before
+  expect widths() == before
     and logged("isn't a row")
     and logged(`needs layer="IN1"`)
     and logged("solved=1 kept=2")
@@ -113,10 +103,10 @@ test "a damaged row is solved again, and a repeated one is dropped" {
 
 test "a table that a spreadsheet saved in Latin-1 still follows its stackup" {
   save(edited("IN1", "µC"))
-  io.save("design/a.widths.csv", table().bytes.replace("µ", [0xb5]))
+  io.save(widths_path, widths().bytes.replace("µ", [0xb5]))
   save(edited("IN1", "µC").replace("thickness_um=100", "thickness_um=120"))
   expect logged("isn't a row line=3") and logged("solved=2 kept=1")
-  expect table().contains("TOP,211,") and table().contains("µC,189,")
+  expect widths().contains("TOP,211,") and widths().contains("µC,189,")
 }
 
 test "whatever bytes get into one row, the others are kept or solved as usual" (
@@ -124,15 +114,15 @@ test "whatever bytes get into one row, the others are kept or solved as usual" (
   position: u8,
 ) {
   save(five_layers)
-  fresh = table()
+  fresh = widths()
   lines = fresh.lines()
   at = position % (lines[2].size + 1)
   damaged = concat([lines[2][..at], damage, lines[2][at..]])
   by_hand = lines[3].replace("229", "230")
-  io.save("design/a.widths.csv", concat(["{lines[0]}\n{lines[1]}\n{by_hand}\n", damaged]))
+  io.save(widths_path, concat(["{lines[0]}\n{lines[1]}\n{by_hand}\n", damaged]))
   save(edited("thickness_um=100", "thickness_um=120"))
 
-  updated = table()
+  updated = widths()
   expect updated.lines() is [_, top, inner, bottom]
     and top.starts_with("TOP,211,")
     and inner.starts_with("IN1,")
@@ -141,24 +131,24 @@ test "whatever bytes get into one row, the others are kept or solved as usual" (
 
 test "a row that denies its own plane is solved again, with no false warning" {
   save(five_layers)
-  before = table()
-  io.save("design/a.widths.csv", before.replace("TOP,173,49.93,ok", "TOP,,,no_reference"))
+  before = widths()
+  io.save(widths_path, before.replace("TOP,173,49.93,ok", "TOP,,,no_reference"))
   save(five_layers)
-  expect table() == before and logged("isn't a row line=2") and not logged("no unbroken plane")
+  expect widths() == before and logged("isn't a row line=2") and not logged("no unbroken plane")
 }
 
 test "a width that's typed in for a layer with no plane doesn't hide the warning" {
   save(edited("plane", "# "))
-  before = table()
-  io.save("design/a.widths.csv", before.replace(",,,no_reference", ",150,50,ok"))
+  before = widths()
+  io.save(widths_path, before.replace(",,,no_reference", ",150,50,ok"))
   save(edited("plane", "# "))
-  expect table() == before and logged("no unbroken plane")
+  expect widths() == before and logged("no unbroken plane")
 }
 
 test "a removed layer loses its row" {
   save(five_layers)
   save(edited("signal BOTTOM", "# "))
-  expect not table().contains("BOTTOM")
+  expect not widths().contains("BOTTOM")
     and logged("no signal layer needs")
     and logged("solved=0 kept=2")
 }
@@ -181,10 +171,10 @@ test "any name is either refused or gets a table that's then kept" (name: Text) 
   save(edited(each("TOP", "GND", "cpu"), name))
   if Log.lines[0].starts_with("error: the stackup has a mistake") { return }
 
-  before = table()
+  before = widths()
   Log.lines.clear()
   _ = refresh("design", "a.stackup")
-  expect table() == before
+  expect widths() == before
   expect Log.lines == [`info: the table is up to date solved=0 kept=3 file="a.stackup"`]
 }
 
@@ -207,9 +197,9 @@ test "any numbers in range get a table that's then kept" (minimum: Micrometers, 
   signals = plies.count(ply => ply.target is not none)
   save("{text}end")
   expect logged("solved={signals} kept=0")
-  before = table()
+  before = widths()
   save("{text}end")
-  expect table() == before and logged("solved=0 kept={signals}")
+  expect widths() == before and logged("solved=0 kept={signals}")
 }
 
 test "any limit is either below the minimum, or gets a row within both that's then kept" (
@@ -221,38 +211,38 @@ test "any limit is either below the minimum, or gets a row within both that's th
     .replace("min_width_um=75", "min_width_um={minimum}")
   save(text)
   if limit.units / 1000 * 1000 < minimum.units {
-    expect logged("max_width_um is below") and not io.exists("design/a.widths.csv")
+    expect logged("max_width_um is below") and not io.exists(widths_path)
     return
   }
 
-  before = table()
+  before = widths()
   expect before.lines()[1].split(',').list()[1].to_int() is some(width)
     and minimum.units <= width * 1000 <= limit.units
   save(text)
-  expect table() == before and logged("solved=0 kept=3")
+  expect widths() == before and logged("solved=0 kept=3")
 }
 
 test "a stackup that's gone leaves its table, and isn't an error" {
   save(five_layers)
-  before = table()
+  before = widths()
   io.remove("design/a.stackup")
-  expect refresh("design", "a.stackup") == :finished and table() == before and not logged("error")
+  expect refresh("design", "a.stackup") == :finished and widths() == before and not logged("error")
 }
 
 test "a power cut during a save leaves the old table or the new one" {
   save(edited("er=4.1", "er=3.7"))
-  newer = table()
+  newer = widths()
   save(five_layers)
-  older = table()
+  older = widths()
   io.save("design/a.stackup", edited("er=4.1", "er=3.7"))
 
   Disk.power_loss_after = each(0..10)
   _ = refresh("design", "a.stackup")
   Disk.restart(each(0..10))
-  expect table() == older or table() == newer
+  expect widths() == older or widths() == newer
 
   _ = refresh("design", "a.stackup")
-  expect table() == newer
+  expect widths() == newer
 }
 
 test "any name of a class or its region is either refused or gets rows that are then kept" (
