@@ -2,9 +2,10 @@
 import file_details
 import io
 import server/scenarios {
-  CommandResult, HostProcess, main_host, read_file, run_command, start_command, wait, write_file,
+  CommandResult, main_host, read_file, run_command, start_command, wait, write_file,
 }
 import ./samples { edited, five_layers, with_classes }
+import ./scenes { classes_of, save_and_wait, start_watcher, tables_of, widths_of }
 
 const stackup = "design/a.stackup"
 const thicker = edited("thickness_um=100", "thickness_um=120")
@@ -15,26 +16,12 @@ fn with_design(scene: fn()) {
   scenarios.run(main, autostart: false, files: [(stackup, five_layers)], scene)
 }
 
-fn start_watcher() -> HostProcess {
-  process = start_command("design")
-  wait(1s)
-  process
-}
-
-fn save(path: Str, text: Str) {
-  write_file(path, text)
-  wait(1s)
-}
-
-fn table() -> Text { read_file("design/a.widths.csv") else "no table" }
-fn class_table() -> Text { read_file("design/a.classes.csv") else "no table" }
-
 test "the table is written at the start, and one row is rewritten at a save" with scenarios {
   with_design(() => {
     process = start_watcher()
-    before = table()
-    save(stackup, thicker)
-    expect table() == before.replace(
+    before = widths_of("a")
+    save_and_wait(stackup, thicker)
+    expect widths_of("a") == before.replace(
       "TOP,173,49.93,ok,50,35,,0,1,GND,100",
       "TOP,211,49.98,ok,50,35,,0,1,GND,120",
     )
@@ -46,7 +33,7 @@ test "the table is written at the start, and one row is rewritten at a save" wit
 test "an edit that was made while nothing watched is explained at the next start" with scenarios {
   with_design(() => {
     start_watcher().signal(:kill)
-    save(stackup, thicker)
+    save_and_wait(stackup, thicker)
     log = start_watcher().stderr()
     expect log.contains("spacing below to GND changed") and log.contains("solved=1 kept=2")
   })
@@ -55,26 +42,26 @@ test "an edit that was made while nothing watched is explained at the next start
 test "a mistake in one stackup holds up neither its mending nor another board" with scenarios {
   with_design(() => {
     _ = start_watcher()
-    before = table()
-    save(stackup, thicker.trim_suffix("end"))
-    save("design/new/rev b/b.stackup", five_layers)
-    expect table() == before and read_file("design/new/rev b/b.widths.csv") == before
-    save(stackup, thicker)
-    expect table().contains("TOP,211,")
+    before = widths_of("a")
+    save_and_wait(stackup, thicker.trim_suffix("end"))
+    save_and_wait("design/new/rev b/b.stackup", five_layers)
+    expect widths_of("a") == before and read_file("design/new/rev b/b.widths.csv") == before
+    save_and_wait(stackup, thicker)
+    expect widths_of("a").contains("TOP,211,")
   })
 }
 
 test "a table catches up once a full disk has room, with no further save" with scenarios {
   with_design(() => {
     process = start_watcher()
-    before = table()
+    before = widths_of("a")
     write_file(stackup, thicker)
     scenarios.set_disk_fault(:full)
     wait(20s)
-    expect table() == before and process.stderr().count("can't update the table") == 2
+    expect widths_of("a") == before and process.stderr().count("can't update the table") == 2
     scenarios.set_disk_fault(:ok)
     wait(20s)
-    expect table().contains("TOP,211,")
+    expect widths_of("a").contains("TOP,211,")
   })
 }
 
@@ -82,14 +69,14 @@ test "whatever fails after a save, the table is whole, and a restart brings it u
     with scenarios {
   with_design(() => {
     _ = start_watcher()
-    older = table()
+    older = widths_of("a")
     newer = older.replace("173,49.93,ok,50,35,,0,1,GND,100", "211,49.98,ok,50,35,,0,1,GND,120")
     write_file(stackup, thicker)
     simulate(() => wait(1s))
-    expect table() == older or table() == newer
+    expect widths_of("a") == older or widths_of("a") == newer
 
     _ = start_watcher()
-    expect table() == newer and read_file(stackup) == thicker
+    expect widths_of("a") == newer and read_file(stackup) == thicker
   })
 }
 
@@ -100,14 +87,14 @@ test "two watchers and a run of quick saves end with the last save's tables" (pa
     write_file(stackup, with_usb)
     _ = start_watcher()
     _ = start_watcher()
-    expected = (table(), class_table())
+    expected = tables_of("a")
     for index, pause in pauses {
       write_file(stackup, with_usb.replace("thickness_um=100", "thickness_um={101 + index}"))
       wait(Duration.from_ms(pause))
     }
 
-    save(stackup, with_usb)
-    expect (table(), class_table()) == expected
+    save_and_wait(stackup, with_usb)
+    expect tables_of("a") == expected
   })
 }
 
@@ -115,7 +102,7 @@ test "a gap that was changed while nothing watched is explained at the next star
   with_design(() => {
     write_file(stackup, with_usb)
     start_watcher().signal(:kill)
-    save(stackup, with_usb.replace("gap_um=150", "gap_um=200"))
+    save_and_wait(stackup, with_usb.replace("gap_um=150", "gap_um=200"))
     log = start_watcher().stderr()
     expect log.count(`because="gap changed from 150 to 200 um"`) == 2
     expect log.contains("solved=2 kept=3")
@@ -125,10 +112,10 @@ test "a gap that was changed while nothing watched is explained at the next star
 test "a limit that was given while nothing watched is explained at the next start" with scenarios {
   with_design(() => {
     start_watcher().signal(:kill)
-    save(stackup, edited("signal IN1", "signal IN1 max_width_um=150"))
+    save_and_wait(stackup, edited("signal IN1", "signal IN1 max_width_um=150"))
     log = start_watcher().stderr()
     expect log.contains(`because="width limit is now 150 um, and the width was 189 um"`)
-    expect log.contains("solved=1 kept=2") and table().contains("IN1,150,")
+    expect log.contains("solved=1 kept=2") and widths_of("a").contains("IN1,150,")
   })
 }
 
@@ -136,13 +123,13 @@ test "a change to either table waits for the stackup's next save" with scenarios
   with_design(() => {
     write_file(stackup, with_usb)
     _ = start_watcher()
-    before = (table(), class_table())
-    save("design/a.widths.csv", "")
-    save("design/a.classes.csv", "")
+    before = tables_of("a")
+    save_and_wait("design/a.widths.csv", "")
+    save_and_wait("design/a.classes.csv", "")
     wait(20s)
-    expect table() == "" and class_table() == ""
-    save(stackup, with_usb)
-    expect (table(), class_table()) == before
+    expect widths_of("a") == "" and classes_of("a") == ""
+    save_and_wait(stackup, with_usb)
+    expect tables_of("a") == before
   })
 }
 
@@ -154,11 +141,11 @@ test "a full disk is tried again for the class table, even if the width table ha
     write_file(stackup, with_usb)
     scenarios.set_disk_fault(:full)
     wait(20s)
-    expect class_table() == "no table" and process.stderr().count("can't update the table") == 2
+    expect classes_of("a") == "no table" and process.stderr().count("can't update the table") == 2
     expect process.stderr().count("up to date") == 1
     scenarios.set_disk_fault(:ok)
     wait(20s)
-    expect class_table().contains("TOP,usb,cpu,")
+    expect classes_of("a").contains("TOP,usb,cpu,")
   })
 }
 
@@ -167,18 +154,18 @@ test "whatever fails after a save, both tables are whole, and a restart brings b
   with_design(() => {
     _ = start_watcher()
     edited_stackup = each(thicker_with_usb, thicker)
-    save(stackup, with_usb)
-    save(stackup, edited_stackup)
-    newer = (table(), class_table())
-    save(stackup, with_usb)
-    older = (table(), class_table())
+    save_and_wait(stackup, with_usb)
+    save_and_wait(stackup, edited_stackup)
+    newer = tables_of("a")
+    save_and_wait(stackup, with_usb)
+    older = tables_of("a")
     write_file(stackup, edited_stackup)
     simulate(() => wait(1s))
-    expect table() == older.0 or table() == newer.0
-    expect class_table() == older.1 or class_table() == newer.1
+    expect widths_of("a") == older.0 or widths_of("a") == newer.0
+    expect classes_of("a") == older.1 or classes_of("a") == newer.1
 
     _ = start_watcher()
-    expect (table(), class_table()) == newer
+    expect tables_of("a") == newer
   })
 }
 
@@ -189,7 +176,7 @@ test "the program ends if the project around its folder is set aside for a fresh
     process = start_command("project/design")
     wait(1s)
     main_host().run_function(() => io.rename("project", "project.old"))
-    save("project/{stackup}", thicker)
+    save_and_wait("project/{stackup}", thicker)
     expect process.wait_for_exit(5s) == 1 and process.stderr().contains("moved or removed")
   })
 }
@@ -256,7 +243,7 @@ test "running out of watches ends the program, with the name of that limit" with
 
     process = start_watcher()
     expect (process.exit_code() is not none) == is_at_start
-    save("design/new/b.stackup", five_layers)
+    save_and_wait("design/new/b.stackup", five_layers)
     expect process.exit_code() == 1 and process.stderr().contains("fs.inotify.max_user_watches")
   })
 }

@@ -1,9 +1,10 @@
 // Changes that the system doesn't report. These tests run the real main on a simulated machine.
 import file_details
 import io
-import server/scenarios { HostProcess, main_host, read_file, start_command, wait, write_file }
+import server/scenarios { HostProcess, main_host, read_file, wait, write_file }
 import ./main
 import ./samples { example, limited, split_example }
+import ./scenes { classes_of, logged_during, set_mode, start_watcher, tables_of, widths_of }
 import ./stackup_file
 import ./table_update
 
@@ -14,15 +15,6 @@ fn with_board_in(folder: Str, scene: fn()) {
   path = "design/{folder}/a.stackup"
   scenarios.run(main.main, autostart: false, files: [(path, example)], scene)
 }
-
-fn start_watcher() -> HostProcess {
-  process = start_command("design")
-  wait(1s)
-  process
-}
-
-fn widths(folder: Str) -> Text { read_file("design/{folder}/a.widths.csv") else "no table" }
-fn classes(folder: Str) -> Text { read_file("design/{folder}/a.classes.csv") else "no table" }
 
 // Writes over the file itself, so that all of its names get the text.
 fn overwrite(path: Path, text: Str) {
@@ -35,13 +27,6 @@ fn save_in_place(path: Path, text: Str) { main_host().run_function(() => overwri
 
 fn link(from: Path, at: Path) {
   main_host().run_function(() => file_details.make_hard_link(from, at))
-}
-
-// Returns the lines that the log gains while `f` runs.
-fn logged_during(process: HostProcess, f: fn()) -> List<Text> {
-  before = process.stderr().size
-  f()
-  process.stderr()[before..].lines().map(line => "{line}")
 }
 
 test "a save in place reaches the tables of both copies that cp -al makes" with scenarios {
@@ -59,8 +44,8 @@ test "a save in place reaches the tables of both copies that cp -al makes" with 
     })
 
     for folder in ["rev1", "rev2"] {
-      expect widths(folder).contains(top_after_split)
-      expect classes(folder).contains("\nTOP,usb,rf,394,")
+      expect widths_of("{folder}/a").contains(top_after_split)
+      expect classes_of("{folder}/a").contains("\nTOP,usb,rf,394,")
       own = log.filter(line => line.ends_with("file=\"{folder}/a.stackup\""))
       expect own.size == 5 and own[4].contains("solved=4 kept=6")
       expect own[..4].all(line => line.contains("passing over GND1, split in rf"))
@@ -82,7 +67,7 @@ test "a save through a link outside the folder is noticed, even if it keeps the 
     process = start_with_outside_link()
     save_in_place("outside", split_example)
     wait(20s)
-    expect widths("rev1").contains(top_after_split)
+    expect widths_of("rev1/a").contains(top_after_split)
 
     save_in_place("outside", split_example.replace("target_ohm=55", "target_ohm=50"))
     wait(20s)
@@ -94,14 +79,14 @@ test "a new link isn't a save, but a save through it is, even if the text is the
     with scenarios {
   with_board_in("rev1", () => {
     process = start_with_outside_link()
-    before = widths("rev1")
+    before = widths_of("rev1/a")
     write_file("design/rev1/a.widths.csv", "")
     link("outside", "another")
-    expect logged_during(process, () => wait(40s)).is_empty() and widths("rev1") == ""
+    expect logged_during(process, () => wait(40s)).is_empty() and widths_of("rev1/a") == ""
 
     save_in_place("outside", example)
     wait(20s)
-    expect widths("rev1") == before
+    expect widths_of("rev1/a") == before
   })
 }
 
@@ -124,10 +109,6 @@ fn with_more_rights(watcher: HostProcess, f: fn()) {
   watcher.signal(:cont)
 }
 
-fn set_mode(path: Path, mode: Int) {
-  main_host().run_function(() => file_details.chmod(path, mode))
-}
-
 test "folders that were renamed or made in a closed one catch up and are watched once it opens"
     with scenarios {
   with_board_in("team/rev1", () => {
@@ -143,13 +124,12 @@ test "folders that were renamed or made in a closed one catch up and are watched
     set_mode("design/team", 0o755)
     wait(20s)
     expect process.stderr().contains(`solved=10 kept=0 file="team/rev3/a.stackup"`)
-    expect widths("team/rev3") == widths("team/rev2")
-      and classes("team/rev3") == classes("team/rev2")
+    expect tables_of("team/rev3/a") == tables_of("team/rev2/a")
 
     for folder in ["team/rev2", "team/rev3"] {
       write_file("design/{folder}/a.stackup", split_example)
       wait(200ms)
-      expect widths(folder).contains(top_after_split)
+      expect widths_of("{folder}/a").contains(top_after_split)
     }
   })
 }
@@ -160,7 +140,7 @@ test "a folder that stays closed adds nothing to the log, and a table that's put
     write_file("design/closed/a.stackup", example)
     set_mode("design/closed", 0)
     process = start_watcher()
-    earlier = widths("rev1")
+    earlier = widths_of("rev1/a")
     write_file("design/rev1/a.stackup", limited(split_example, "TOP", "300"))
     wait(1s)
     expect process.stderr().count("can't look in a folder") == 1
@@ -171,8 +151,8 @@ test "a folder that stays closed adds nothing to the log, and a table that's put
     // Nor does it concern this board when the other folder opens.
     set_mode("design/closed", 0o755)
     wait(20s)
-    expect widths("closed") == earlier
-    expect widths("rev1") == earlier and earlier.contains("\nTOP,153,")
+    expect widths_of("closed/a") == earlier
+    expect widths_of("rev1/a") == earlier and earlier.contains("\nTOP,153,")
   })
 }
 
@@ -190,7 +170,7 @@ test "a linked copy that takes a folder's name in a closed one gets its own tabl
     wait(1s)
     set_mode("design/team", 0o755)
     wait(1s)
-    expect widths("team/rev1") == read_file("aside/a.widths.csv")
+    expect widths_of("team/rev1/a") == read_file("aside/a.widths.csv")
   })
 }
 
@@ -239,9 +219,9 @@ test "a folder whose listing failed at the start is tried again" with scenarios 
     start_watcher().signal(:kill)
     write_file("design/rev1/a.stackup", split_example)
     process = start_with_failed_listing("rev1")
-    expect widths("rev1").contains("\nTOP,153,")
+    expect widths_of("rev1/a").contains("\nTOP,153,")
     wait(19s)
-    expect widths("rev1").contains(top_after_split)
+    expect widths_of("rev1/a").contains(top_after_split)
     expect process.stderr().count("warn") == 1 and process.stderr().count("up to date") == 1
   })
 }
