@@ -233,17 +233,3 @@ test "a wrong command line or a missing folder ends the program" with scenarios 
     }
   })
 }
-
-test "running out of watches ends the program, with the name of that limit" with scenarios {
-  is_at_start = each(true, false)
-  with_design(() => {
-    main_host().edit_disk(disk => {
-      disk.max_watches = if is_at_start { 0 } else { 1 }
-    })
-
-    process = start_watcher()
-    expect (process.exit_code() is not none) == is_at_start
-    save_and_wait("design/new/b.stackup", five_layers)
-    expect process.exit_code() == 1 and process.stderr().contains("fs.inotify.max_user_watches")
-  })
-}

@@ -390,8 +390,10 @@ test "wherever a watch is refused, the program exits with 1 and names the limit"
   with_board_in("team", () => {
     main_host().edit_disk(disk => { disk.max_watches = limit })
     process = start_watcher()
+    expect (process.exit_code() is not none) == (limit < 2)
     main_host().run_function(() => io.make_folders("design/rev1/old"))
     wait(1s)
+    expect (process.exit_code() is not none) == (limit < 4)
     set_mode("design/team", 0)
     with_more_rights(process, () => io.make_folders("design/team/rev2/old"))
     wait(1s)
