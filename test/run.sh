@@ -1,29 +1,9 @@
 #!/bin/sh
 # Tests the built program, $PROGRAM, with real files and signals. It runs in an empty folder.
 set -eu
+. "$(dirname "$0")/helpers.sh"
 
-# wait_for TEST...: waits up to 30 seconds for the test to pass.
-wait_for() {
-  for _ in $(seq 600); do
-    if "$@"; then return; fi
-    sleep 0.05
-  done
-  echo "still not true: $*"
-  tail -n 100 log
-  exit 1
-}
-
-# board SPACING: prints a stackup.
-board() {
-  cat <<END
-fabricator min_width_um=75
-regions cpu
-signal TOP copper_um=35 target_ohm=50 region=cpu
-dielectric thickness_um=$1 er=4.2
-plane GND copper_um=18
-end
-END
-}
+wait_for() { within 30 "$@"; }
 
 # expect_spacing NAME SPACING: waits until that board's table has the spacing.
 expect_spacing() { wait_for grep -qs ",GND,$2," "design/$1.widths.csv"; }
