@@ -53,6 +53,12 @@ test "a long explanation is logged to its end" {
   expect logged("plane below changed from GND to {name}; copper changed from 35 to 18 um")
 }
 
+test "a long name is whole where its row is solved, and cut short in a warning" {
+  name = "T".repeat(1001)
+  save(edited("signal TOP", "signal {name} max_width_um=100"))
+  expect logged("solved layer=\"{name}\" ") and logged("limit layer=\"{name[..1000]}...\" ")
+}
+
 test "a table that's already right isn't written" {
   save(five_layers)
   Fs.free_bytes = 0
