@@ -1,29 +1,16 @@
-// Finds the stackups in a design folder, and brings the tables beside each one up to date. Files
-// are named by their path below the folder's top, and no link is followed.
+// Lists the stackups in a design folder, for the sweeper and the watcher. Files are named by their
+// path below the folder's top, and no link is followed.
 import io
-import logging
-import system { LogField, LogRecord }
-import ./explanation
-import ./revision { Outcome }
-import ./solver { Trace }
-import ./stackup { Stackup, as_text }
 import ./stackup_file
-import ./table_update
-import ./width_table { Key, Kind, Table }
 
-const stackup_suffix = ".stackup"
 pub const ignored_folder = ".git"
 
 // Hidden files are left out, since editors name their locks and drafts like .#board.stackup.
 pub fn is_stackup(path: Str) -> Bool {
-  path.ends_with(stackup_suffix) and not file_name(path).starts_with(".")
+  path.ends_with(stackup_file.suffix) and not file_name(path).starts_with(".")
 }
 
 fn file_name(path: Str) -> Str { path.cut_last('/').1 else path }
-
-fn table_path(stackup_path: Str, kind: Kind) -> Text {
-  "{stackup_path.trim_suffix(stackup_suffix)}.{kind.name}.csv"
-}
 
 // The stackups in one folder, and the folders there that may hold more.
 pub data Listing { stackups: List<Text> = [], folders: List<Text> = [] }
@@ -46,271 +33,4 @@ pub fn list(top: Path, folder: Str) -> Listing {
   }
 
   listing
-}
-
-pub fn log_unreadable(folder: Str, reason: system.FsError) {
-  logging.warn("can't look in a folder", [("folder", "{folder}"), ("reason", "{reason}")])
-}
-
-// `try_again` means that the trouble, such as a full disk, may pass without another save.
-pub type Progress = finished | try_again
-
-// Updates one stackup's tables. Whatever goes wrong is logged, so that other boards aren't held up.
-pub fn refresh(top: Path, path: Str) -> Progress {
-  with Log = logging.ExtraFields { fields: [("file", "{path}")] } {
-    return update_tables(io.Folder.open_to_edit(top), path) catch failure {
-      match failure {
-        stackup_file.Invalid(invalid) => {
-          logging.error("the stackup has a mistake, so its table wasn't updated", [
-            ("line", "{invalid.line}"),
-            ("problem", "{invalid.problem}"),
-          ])
-
-          :finished
-        }
-        io.Error(e) => report_file_error(e)
-      }
-    }
-  }
-}
-
-fn report_file_error(e: io.Error) -> Progress {
-  logging.error("can't update the table", [("path", "{e.path}"), ("reason", "{e.reason}")])
-  if is_not_a_file(e.reason) { :finished } else { :try_again }
-}
-
-fn is_not_a_file(reason: system.FsError) -> Bool {
-  reason is :link | :not_file | :is_folder | :not_folder
-}
-
-data Counts { solved: Int = 0, kept: Int = 0 }
-type Attempt = up_to_date(Counts) | failed(Progress)
-
-fn update_tables(folder: io.Folder, path: Str) -> Progress {
-  // No table is touched until the stackup has been understood, and both are worked out from it.
-  claim never uses files except [files.read, update_table]
-  claim before update_table(_, name, board, _) {
-    name == path and any stackup_file.parse(source) returned parsed {
-      parsed == board and was_read(path, source)
-    }
-  }
-
-  // Each table is tried once, whatever became of the other.
-  claim update_table(kind: :widths).calls.size <= 1 and update_table(kind: :classes).calls.size <= 1
-  claim if succeeds {
-    was_missing(path)
-      or (update_table(kind: :widths) called and update_table(kind: :classes) called)
-  }
-
-  // The log only says that they're up to date once both are.
-  claim before log_up_to_date(_, _) {
-    update_table(kind: :widths) returned _ and update_table(kind: :classes) returned _
-  }
-
-  // Editors' temporary files are often gone by now. A removed stackup leaves its tables behind.
-  source = folder.read(path) catch io.Error { reason: :missing, .. } { return :finished }
-  board = stackup_file.parse(source)
-  match (attempt(folder, path, board, :widths), attempt(folder, path, board, :classes)) {
-    (:up_to_date(widths), :up_to_date(classes)) => log_up_to_date(widths, classes)
-    (:failed(:try_again), _) | (_, :failed(:try_again)) => return :try_again
-    else => {}
-  }
-
-  :finished
-}
-
-fn log_up_to_date(widths: Counts, classes: Counts) {
-  logging.info("the table is up to date", [
-    ("solved", "{widths.solved + classes.solved}"),
-    ("kept", "{widths.kept + classes.kept}"),
-  ])
-}
-
-// Logs a table's trouble instead of failing, so that the other table isn't held up.
-fn attempt(folder: io.Folder, path: Str, board: Stackup, kind: Kind) -> Attempt {
-  proved require board.has_room()
-
-  counts = update_table(folder, path, board, kind) catch failure {
-    match failure {
-      width_table.NotAWidthTable(_) => {
-        logging.error("another kind of file has the table's name, and was left alone", [
-          ("table", "{table_path(path, kind)}"),
-        ])
-
-        return :failed(:finished)
-      }
-      io.Error(e) => return :failed(report_file_error(e))
-    }
-  }
-
-  :up_to_date(counts)
-}
-
-fn update_table(folder: io.Folder, path: Str, board: Stackup, kind: Kind) -> Counts {
-  proved require board.has_room()
-
-  spec is_unwanted = kind is :classes and board.classes.is_empty()
-
-  // A table is only replaced once the old one has been understood.
-  claim before io.Folder.save(_, _, _, _, _) { Table.parse returned _ }
-
-  // All that it changes is this table, by one save that a crash can't leave half done.
-  claim never uses files except [files.read, io.Folder.save]
-  claim io.Folder.save.calls.size <= 1
-  claim before io.Folder.save(_, name, text, _, is_durable) {
-    name == table_path(path, kind)
-      and is_durable
-      and any table_update.plan returned update { text == update.text }
-  }
-
-  // The new table is worked out from the board and what the file holds. A board with no classes
-  // gets no class table unless it had one.
-  claim before table_update.plan(planned_board, planned_kind, old_text) {
-    planned_board == board
-      and planned_kind == kind
-      and (was_read(table_path(path, kind), old_text)
-        or (old_text.is_empty() and was_missing(table_path(path, kind))))
-      and (not is_unwanted or width_table.has_header(old_text, kind))
-  }
-
-  // Every row has been logged by then, so that no crash can leave a new width unexplained.
-  claim before io.Folder.save(_, _, _, _, _) {
-    any table_update.plan returned update {
-      every outcome in update.outcomes { log_outcome(outcome, board) returned _ }
-    }
-  }
-
-  // Unless there's a failure, the new table is saved or was there already, or none is wanted and
-  // none was found.
-  claim if succeeds {
-    (is_unwanted and read_leftover_table returned none)
-      or any table_update.plan(_, _, old_text) returned update {
-        update.text == old_text or io.Folder.save returned _
-      }
-  }
-
-  name = table_path(path, kind)
-  old_text = if kind is :classes and board.classes.is_empty() {
-    read_leftover_table(folder, name) else return Counts {}
-  } else {
-    folder.read(name) catch io.Error { reason: :missing, .. } { [] }
-  }
-
-  update = table_update.plan(board, kind, old_text)
-  outcomes = update.outcomes
-
-  log_dropped_rows(name, update.previous, update.unreadable_lines, outcomes)
-  for at, outcome in outcomes {
-    invariant every done in outcomes[..at] { log_outcome(done, board) returned _ }
-
-    log_outcome(outcome, board)
-  }
-
-  if update.text.bytes != old_text { folder.save(name, update.text) }
-
-  kept = outcomes.count(outcome => outcome.causes.is_empty())
-  Counts { solved: outcomes.size - kept, kept }
-}
-
-// Returns the class table of a board that no longer has classes, or none if the name isn't a
-// table's.
-fn read_leftover_table(folder: io.Folder, name: Str) -> List<u8>? {
-  // It doesn't pass over a class table that it has read.
-  claim every io.Folder.read(_, _, _) returned contents {
-    if succeeds and width_table.has_header(contents, :classes) { result == contents }
-  }
-
-  text = folder.read(name) catch e {
-    // `invalid` is a name that's too long for any file, though the width table's is just short
-    // enough.
-    if e.reason is :missing | :invalid or is_not_a_file(e.reason) { return none }
-    fail e
-  }
-
-  if width_table.has_header(text, :classes) { text } else { none }
-}
-
-spec fn was_read(path: Str, bytes: [u8]) -> Bool {
-  any io.Folder.read(_, name, _) returned contents { name == path and contents == bytes }
-}
-
-spec fn was_missing(path: Str) -> Bool {
-  any io.Folder.read(_, name, _) failed io.Error(e) { name == path and e.reason is :missing }
-}
-
-fn log_dropped_rows(name: Str, previous: Table, unreadable_lines: [Int], outcomes: [Outcome]) {
-  for line in unreadable_lines {
-    var fields: List<(LogLine, LogLine)> = [("line", "{line}")]
-    if previous.kind is :classes { fields.push(("table", "{name}")) }
-    logging.warn("dropping a line of the table that isn't a row", fields)
-  }
-
-  var awaited = Set.of(outcomes.map(outcome => outcome.run.key))
-  for row in previous.rows {
-    if not awaited.swap_remove(row.entry.key) {
-      logging.info("dropping a row that no signal layer needs", key_fields(row.entry.key))
-    }
-  }
-}
-
-fn key_fields(key: Key) -> List<(LogLine, LogLine)> {
-  route = key.route else return [("layer", "{key.layer}")]
-  [("layer", "{key.layer}"), ("class", "{route.class}"), ("region", "{route.region}")]
-}
-
-fn held_fields(key: Key, trace: Trace) -> List<(LogLine, LogLine)> {
-  var fields = key_fields(key)
-  fields.push(("impedance_ohm", "{as_text(trace.ohms)}"))
-  fields
-}
-
-// A row that misses its target is reported at every save, even if it was kept.
-fn log_outcome(outcome: Outcome, board: Stackup) {
-  // A row is logged as solved exactly when it was, and with its own explanation.
-  claim log_solved.calls.size == if outcome.causes.is_empty() { 0 } else { 1 }
-  claim before log_solved(logged, because) {
-    logged == outcome and because == explanation.explain(outcome, board)
-  }
-
-  solution = outcome.row.entry.solution
-  key = outcome.run.key
-  if not outcome.causes.is_empty() { log_solved(outcome, explanation.explain(outcome, board)) }
-
-  match solution {
-    :on_target(_) => {}
-    :at_minimum(trace) => logging.warn(
-      "the target needs a trace below the fabricator's minimum",
-      held_fields(key, trace),
-    )
-    :at_maximum(trace) => logging.warn(
-      "the target needs a trace above the layer's width limit",
-      held_fields(key, trace),
-    )
-    :too_wide => logging.warn("the target needs a trace over a meter wide", key_fields(key))
-    :no_reference => logging.warn("there's no unbroken plane on either side", key_fields(key))
-  }
-}
-
-// `logging.info` would cut a field at 1,000 bytes, and lose the causes after that.
-fn log_solved(outcome: Outcome, because: Str) {
-  claim any Log.record(record) returned _ {
-    record.field("layer") == :text(outcome.run.key.layer)
-      and record.field("because") == :text(because)
-      and if outcome.run.key.route is some(route) {
-        record.field("class") == :text(route.class)
-          and record.field("region") == :text(route.region)
-      }
-  }
-
-  trace = outcome.row.entry.solution.trace()
-  width: LogLine = if trace is some(found) { "{found.width}" } else { "none" }
-  var fields: List<LogField> = [LogField.text("layer", outcome.run.key.layer)]
-  if outcome.run.key.route is some(route) {
-    fields.push(LogField.text("class", route.class))
-    fields.push(LogField.text("region", route.region))
-  }
-
-  fields.push(LogField.line("width_um", width))
-  fields.push(LogField.text("because", because))
-  Log.record(LogRecord("solved", :info, fields, :event, max_text_bytes: system.no_limit))
 }

@@ -1,7 +1,7 @@
 // Helpers for tests that refresh design/a.stackup themselves, on a fake disk and with no watcher.
 import io
 import system { FakeDisk, FakeLog }
-import ./design_folder
+import ./refresh
 
 with Fs, Disk, FileInfo, FileControl = FakeDisk.new(), Log = FakeLog.new()
 
@@ -16,7 +16,7 @@ pub fn save(stackup: Str, name: Str = "a.stackup") {
   io.make_folders("design")
   io.save("design/{name}", stackup)
   Log.lines.clear()
-  expect design_folder.refresh("design", name) == :finished
+  expect refresh.run("design", name) == :finished
 }
 
 // Also checks that nothing went wrong, and that the log ends with these counts.

@@ -3,11 +3,11 @@
 // Keeps tables of trace widths beside each stackup file in a design folder.
 import cli
 import io
-import ./design_folder
+import ./refresh
 import ./watcher
 
 // Nothing else in the program changes a file.
-claim never uses files except [files.read, io.Folder.open_to_edit, design_folder.update_tables]
+claim never uses files except [files.read, io.Folder.open_to_edit, refresh.update_tables]
 
 // Keeps NAME.widths.csv and NAME.classes.csv up to date beside each NAME.stackup in a folder tree.
 data Options {

@@ -2,7 +2,7 @@
 // The model takes only widths and statuses from the program, and shares no code with it.
 import io
 import system { FakeDisk, FakeLog }
-import ./design_folder
+import ./refresh
 
 with Fs, Disk, FileInfo, FileControl = FakeDisk.new(), Log = FakeLog.new()
 
@@ -226,7 +226,7 @@ fn save_and_check(board: Board, old_tables: [List<Text>]) -> List<List<Text>> {
   for at, name in table_paths { io.save("design/{name}", old_tables[at].join("")) }
   io.save("design/a.stackup", board.text())
   Log.lines.clear()
-  expect design_folder.refresh("design", "a.stackup") == :finished
+  expect refresh.run("design", "a.stackup") == :finished
 
   tables = table_paths.map(name => lines_in("design/{name}"))
   (layer_rows, class_rows) = (board.layer_rows(), board.class_rows())
@@ -256,7 +256,7 @@ fn tables_without_limits(take board: Board) -> List<List<Text>> {
   for edit entry in board.coppers { entry.1.limit = 0 }
   for name in table_paths { io.save("free/{name}", "") }
   io.save("free/a.stackup", board.text())
-  expect design_folder.refresh("free", "a.stackup") == :finished
+  expect refresh.run("free", "a.stackup") == :finished
   table_paths.map(name => lines_in("free/{name}"))
 }
 

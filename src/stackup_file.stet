@@ -2,6 +2,8 @@
 import ./stackup { Dielectric, Layer, Micrometers, Ohms, Permittivity, Plane, Signal, Stackup }
 import ./stackup { Class, Thousandths }
 
+pub const suffix = ".stackup"
+
 pub data Invalid { line: Int, problem: Text }
 
 // The `end` line is what tells a whole file from one that an editor is still writing.

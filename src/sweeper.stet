@@ -1,6 +1,7 @@
 // Finds the changes that Linux doesn't report, such as a save through another hard link or in a
 // folder that couldn't be watched, by sweeping the design folder at intervals.
 import io
+import logging
 import sha256
 import system { FsError }
 import ./design_folder
@@ -61,7 +62,7 @@ pub fn Sweeper.note_folder_mode(edit self) {
 fn Sweeper.note_unwatched(edit self, folder: Str, reason: FsError) {
   if @unwatched.has(folder) { return }
   @unwatched.add(folder)
-  design_folder.log_unreadable(folder, reason)
+  logging.warn("can't look in a folder", [("folder", "{folder}"), ("reason", "{reason}")])
 }
 
 pub fn Sweeper.time_to_wait(self) -> Duration {

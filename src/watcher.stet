@@ -7,6 +7,7 @@ import system
 import tasks
 import unix
 import ./design_folder
+import ./refresh
 import ./sweeper { Sweeper }
 
 // One save is several events, such as a rename, a write and a close. This lets them all arrive.
@@ -124,7 +125,7 @@ fn Watcher.refresh_due(edit self) {
   ready: List<Text> = @due.keys().filter(path => @due[path] <= now)
   for path in ready {
     @sweeper.remember(path)
-    match design_folder.refresh(@top, path) {
+    match refresh.run(@top, path) {
       :finished => _ = @due.swap_remove(path)
       :try_again => @due[path] = Clock.monotonic() + retry_time
     }
