@@ -2,14 +2,12 @@
 // folder's top, and no link is followed.
 import io
 import logging
-import system { LogField, LogRecord }
-import ./explanation
-import ./revision { Outcome }
-import ./solver { Trace }
-import ./stackup { Stackup, as_text }
+import system
+import ./refresh_log { Counts }
+import ./stackup { Stackup }
 import ./stackup_file
 import ./table_update
-import ./width_table { Key, Kind, Table }
+import ./width_table { Kind, Table }
 
 fn table_path(stackup_path: Str, kind: Kind) -> Text {
   "{stackup_path.trim_suffix(stackup_file.suffix)}.{kind.name}.csv"
@@ -24,11 +22,7 @@ pub fn run(top: Path, path: Str) -> Progress {
     return update_tables(io.Folder.open_to_edit(top), path) catch failure {
       match failure {
         stackup_file.Invalid(invalid) => {
-          logging.error("the stackup has a mistake, so its table wasn't updated", [
-            ("line", "{invalid.line}"),
-            ("problem", "{invalid.problem}"),
-          ])
-
+          refresh_log.mistake(invalid)
           :finished
         }
         io.Error(e) => report_file_error(e)
@@ -38,7 +32,7 @@ pub fn run(top: Path, path: Str) -> Progress {
 }
 
 fn report_file_error(e: io.Error) -> Progress {
-  logging.error("can't update the table", [("path", "{e.path}"), ("reason", "{e.reason}")])
+  refresh_log.file_error(e)
   if is_not_a_file(e.reason) { :finished } else { :try_again }
 }
 
@@ -46,7 +40,6 @@ fn is_not_a_file(reason: system.FsError) -> Bool {
   reason is :link | :not_file | :is_folder | :not_folder
 }
 
-data Counts { solved: Int = 0, kept: Int = 0 }
 type Attempt = up_to_date(Counts) | failed(Progress)
 
 fn update_tables(folder: io.Folder, path: Str) -> Progress {
@@ -66,7 +59,7 @@ fn update_tables(folder: io.Folder, path: Str) -> Progress {
   }
 
   // The log only says that they're up to date once both are.
-  claim before log_up_to_date(_, _) {
+  claim before refresh_log.up_to_date(_, _) {
     update_table(kind: :widths) returned _ and update_table(kind: :classes) returned _
   }
 
@@ -74,19 +67,12 @@ fn update_tables(folder: io.Folder, path: Str) -> Progress {
   source = folder.read(path) catch io.Error { reason: :missing, .. } { return :finished }
   board = stackup_file.parse(source)
   match (attempt(folder, path, board, :widths), attempt(folder, path, board, :classes)) {
-    (:up_to_date(widths), :up_to_date(classes)) => log_up_to_date(widths, classes)
+    (:up_to_date(widths), :up_to_date(classes)) => refresh_log.up_to_date(widths, classes)
     (:failed(:try_again), _) | (_, :failed(:try_again)) => return :try_again
     else => {}
   }
 
   :finished
-}
-
-fn log_up_to_date(widths: Counts, classes: Counts) {
-  logging.info("the table is up to date", [
-    ("solved", "{widths.solved + classes.solved}"),
-    ("kept", "{widths.kept + classes.kept}"),
-  ])
 }
 
 // Logs a table's trouble instead of failing, so that the other table isn't held up.
@@ -96,10 +82,7 @@ fn attempt(folder: io.Folder, path: Str, board: Stackup, kind: Kind) -> Attempt 
   counts = update_table(folder, path, board, kind) catch failure {
     match failure {
       width_table.NotAWidthTable(_) => {
-        logging.error("another kind of file has the table's name, and was left alone", [
-          ("table", "{table_path(path, kind)}"),
-        ])
-
+        refresh_log.other_file(table_path(path, kind))
         return :failed(:finished)
       }
       io.Error(e) => return :failed(report_file_error(e))
@@ -139,7 +122,7 @@ fn update_table(folder: io.Folder, path: Str, board: Stackup, kind: Kind) -> Cou
   // Every row has been logged by then, so that no crash can leave a new width unexplained.
   claim before io.Folder.save(_, _, _, _, _) {
     any table_update.plan returned update {
-      every outcome in update.outcomes { log_outcome(outcome, board) returned _ }
+      every outcome in update.outcomes { refresh_log.row(outcome, board) returned _ }
     }
   }
 
@@ -162,11 +145,11 @@ fn update_table(folder: io.Folder, path: Str, board: Stackup, kind: Kind) -> Cou
   update = table_update.plan(board, kind, old_text)
   outcomes = update.outcomes
 
-  log_dropped_rows(name, update.previous, update.unreadable_lines, outcomes)
+  refresh_log.dropped_rows(name, update.previous, update.unreadable_lines, outcomes)
   for at, outcome in outcomes {
-    invariant every done in outcomes[..at] { log_outcome(done, board) returned _ }
+    invariant every done in outcomes[..at] { refresh_log.row(done, board) returned _ }
 
-    log_outcome(outcome, board)
+    refresh_log.row(outcome, board)
   }
 
   if update.text.bytes != old_text { folder.save(name, update.text) }
@@ -199,81 +182,4 @@ spec fn was_read(path: Str, bytes: [u8]) -> Bool {
 
 spec fn was_missing(path: Str) -> Bool {
   any io.Folder.read(_, name, _) failed io.Error(e) { name == path and e.reason is :missing }
-}
-
-fn log_dropped_rows(name: Str, previous: Table, unreadable_lines: [Int], outcomes: [Outcome]) {
-  for line in unreadable_lines {
-    var fields: List<(LogLine, LogLine)> = [("line", "{line}")]
-    if previous.kind is :classes { fields.push(("table", "{name}")) }
-    logging.warn("dropping a line of the table that isn't a row", fields)
-  }
-
-  var awaited = Set.of(outcomes.map(outcome => outcome.run.key))
-  for row in previous.rows {
-    if not awaited.swap_remove(row.entry.key) {
-      logging.info("dropping a row that no signal layer needs", key_fields(row.entry.key))
-    }
-  }
-}
-
-fn key_fields(key: Key) -> List<(LogLine, LogLine)> {
-  route = key.route else return [("layer", "{key.layer}")]
-  [("layer", "{key.layer}"), ("class", "{route.class}"), ("region", "{route.region}")]
-}
-
-fn held_fields(key: Key, trace: Trace) -> List<(LogLine, LogLine)> {
-  var fields = key_fields(key)
-  fields.push(("impedance_ohm", "{as_text(trace.ohms)}"))
-  fields
-}
-
-// A row that misses its target is reported at every save, even if it was kept.
-fn log_outcome(outcome: Outcome, board: Stackup) {
-  // A row is logged as solved exactly when it was, and with its own explanation.
-  claim log_solved.calls.size == if outcome.causes.is_empty() { 0 } else { 1 }
-  claim before log_solved(logged, because) {
-    logged == outcome and because == explanation.explain(outcome, board)
-  }
-
-  solution = outcome.row.entry.solution
-  key = outcome.run.key
-  if not outcome.causes.is_empty() { log_solved(outcome, explanation.explain(outcome, board)) }
-
-  match solution {
-    :on_target(_) => {}
-    :at_minimum(trace) => logging.warn(
-      "the target needs a trace below the fabricator's minimum",
-      held_fields(key, trace),
-    )
-    :at_maximum(trace) => logging.warn(
-      "the target needs a trace above the layer's width limit",
-      held_fields(key, trace),
-    )
-    :too_wide => logging.warn("the target needs a trace over a meter wide", key_fields(key))
-    :no_reference => logging.warn("there's no unbroken plane on either side", key_fields(key))
-  }
-}
-
-// `logging.info` would cut a field at 1,000 bytes, and lose the causes after that.
-fn log_solved(outcome: Outcome, because: Str) {
-  claim any Log.record(record) returned _ {
-    record.field("layer") == :text(outcome.run.key.layer)
-      and record.field("because") == :text(because)
-      and if outcome.run.key.route is some(route) {
-        record.field("class") == :text(route.class)
-          and record.field("region") == :text(route.region)
-      }
-  }
-
-  trace = outcome.row.entry.solution.trace()
-  width: LogLine = if trace is some(found) { "{found.width}" } else { "none" }
-  var fields: List<LogField> = [LogField.text("layer", outcome.run.key.layer)]
-  if outcome.run.key.route is some(route) {
-    fields.push(LogField.text("class", route.class))
-    fields.push(LogField.text("region", route.region))
-  }
-
-  fields.push(LogField.line("width_um", width))
-  fields.push(LogField.text("because", because))
-  Log.record(LogRecord("solved", :info, fields, :event, max_text_bytes: system.no_limit))
 }
