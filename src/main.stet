@@ -7,7 +7,7 @@ import ./refresh
 import ./watcher
 
 // Nothing else in the program changes a file.
-claim never uses files except [files.read, io.Folder.open_to_edit, refresh.update_tables]
+claim never uses files except [files.read, io.Folder.open_to_edit, refresh.apply_stackup]
 
 // Keeps NAME.widths.csv and NAME.classes.csv up to date beside each NAME.stackup in a folder tree.
 data Options {

@@ -6,7 +6,7 @@ import system
 import ./refresh_log { Counts }
 import ./stackup { Stackup }
 import ./stackup_file
-import ./table_update
+import ./table_plan { Plan }
 import ./width_table { Kind, Table }
 
 fn table_path(stackup_path: Str, kind: Kind) -> Text {
@@ -19,7 +19,7 @@ pub type Progress = finished | try_again
 // Updates one stackup's tables. Whatever goes wrong is logged, so that other boards aren't held up.
 pub fn run(top: Path, path: Str) -> Progress {
   with Log = logging.ExtraFields { fields: [("file", "{path}")] } {
-    return update_tables(io.Folder.open_to_edit(top), path) catch failure {
+    return apply_stackup(io.Folder.open_to_edit(top), path) catch failure {
       match failure {
         stackup_file.Invalid(invalid) => {
           refresh_log.mistake(invalid)
@@ -40,33 +40,37 @@ fn is_not_a_file(reason: system.FsError) -> Bool {
   reason is :link | :not_file | :is_folder | :not_folder
 }
 
-type Attempt = up_to_date(Counts) | failed(Progress)
+type TableState = up_to_date(Counts) | failed(Progress)
 
-fn update_tables(folder: io.Folder, path: Str) -> Progress {
+// Reads the stackup, and gives each of its tables a turn.
+fn apply_stackup(folder: io.Folder, path: Str) -> Progress {
   // No table is touched until the stackup has been understood, and both are worked out from it.
-  claim never uses files except [files.read, update_table]
-  claim before update_table(_, name, board, _) {
+  claim never uses files except [files.read, rewrite_table]
+  claim before rewrite_table(_, name, board, _) {
     name == path and any stackup_file.parse(source) returned parsed {
       parsed == board and was_read(path, source)
     }
   }
 
   // Each table is tried once, whatever became of the other.
-  claim update_table(kind: :widths).calls.size <= 1 and update_table(kind: :classes).calls.size <= 1
+  claim rewrite_table(kind: :widths).calls.size <= 1
+    and rewrite_table(kind: :classes).calls.size <= 1
   claim if succeeds {
     was_missing(path)
-      or (update_table(kind: :widths) called and update_table(kind: :classes) called)
+      or (rewrite_table(kind: :widths) called and rewrite_table(kind: :classes) called)
   }
 
   // The log only says that they're up to date once both are.
   claim before refresh_log.up_to_date(_, _) {
-    update_table(kind: :widths) returned _ and update_table(kind: :classes) returned _
+    rewrite_table(kind: :widths) returned _ and rewrite_table(kind: :classes) returned _
   }
 
   // Editors' temporary files are often gone by now. A removed stackup leaves its tables behind.
   source = folder.read(path) catch io.Error { reason: :missing, .. } { return :finished }
   board = stackup_file.parse(source)
-  match (attempt(folder, path, board, :widths), attempt(folder, path, board, :classes)) {
+  first = rewrite_or_report(folder, path, board, :widths)
+  second = rewrite_or_report(folder, path, board, :classes)
+  match (first, second) {
     (:up_to_date(widths), :up_to_date(classes)) => refresh_log.up_to_date(widths, classes)
     (:failed(:try_again), _) | (_, :failed(:try_again)) => return :try_again
     else => {}
@@ -76,10 +80,10 @@ fn update_tables(folder: io.Folder, path: Str) -> Progress {
 }
 
 // Logs a table's trouble instead of failing, so that the other table isn't held up.
-fn attempt(folder: io.Folder, path: Str, board: Stackup, kind: Kind) -> Attempt {
+fn rewrite_or_report(folder: io.Folder, path: Str, board: Stackup, kind: Kind) -> TableState {
   proved require board.has_room()
 
-  counts = update_table(folder, path, board, kind) catch failure {
+  counts = rewrite_table(folder, path, board, kind) catch failure {
     match failure {
       width_table.NotAWidthTable(_) => {
         refresh_log.other_file(table_path(path, kind))
@@ -92,7 +96,8 @@ fn attempt(folder: io.Folder, path: Str, board: Stackup, kind: Kind) -> Attempt 
   :up_to_date(counts)
 }
 
-fn update_table(folder: io.Folder, path: Str, board: Stackup, kind: Kind) -> Counts {
+// Logs each row of one table, and saves the table if it has changed.
+fn rewrite_table(folder: io.Folder, path: Str, board: Stackup, kind: Kind) -> Counts {
   proved require board.has_room()
 
   spec is_unwanted = kind is :classes and board.classes.is_empty()
@@ -106,12 +111,12 @@ fn update_table(folder: io.Folder, path: Str, board: Stackup, kind: Kind) -> Cou
   claim before io.Folder.save(_, name, text, _, is_durable) {
     name == table_path(path, kind)
       and is_durable
-      and any table_update.plan returned update { text == update.text }
+      and any Plan.new returned plan { text == plan.text }
   }
 
   // The new table is worked out from the board and what the file holds. A board with no classes
   // gets no class table unless it had one.
-  claim before table_update.plan(planned_board, planned_kind, old_text) {
+  claim before Plan.new(planned_board, planned_kind, old_text) {
     planned_board == board
       and planned_kind == kind
       and (was_read(table_path(path, kind), old_text)
@@ -121,8 +126,8 @@ fn update_table(folder: io.Folder, path: Str, board: Stackup, kind: Kind) -> Cou
 
   // Every row has been logged by then, so that no crash can leave a new width unexplained.
   claim before io.Folder.save(_, _, _, _, _) {
-    any table_update.plan returned update {
-      every outcome in update.outcomes { refresh_log.row(outcome, board) returned _ }
+    any Plan.new returned plan {
+      every outcome in plan.outcomes { refresh_log.row(outcome, board) returned _ }
     }
   }
 
@@ -130,8 +135,8 @@ fn update_table(folder: io.Folder, path: Str, board: Stackup, kind: Kind) -> Cou
   // none was found.
   claim if succeeds {
     (is_unwanted and read_leftover_table returned none)
-      or any table_update.plan(_, _, old_text) returned update {
-        update.text == old_text or io.Folder.save returned _
+      or any Plan.new(_, _, old_text) returned plan {
+        plan.text == old_text or io.Folder.save returned _
       }
   }
 
@@ -142,17 +147,17 @@ fn update_table(folder: io.Folder, path: Str, board: Stackup, kind: Kind) -> Cou
     folder.read(name) catch io.Error { reason: :missing, .. } { [] }
   }
 
-  update = table_update.plan(board, kind, old_text)
-  outcomes = update.outcomes
+  plan = Plan.new(board, kind, old_text)
+  outcomes = plan.outcomes
 
-  refresh_log.dropped_rows(name, update.previous, update.unreadable_lines, outcomes)
+  refresh_log.dropped_rows(name, plan.previous, plan.unreadable_lines, outcomes)
   for at, outcome in outcomes {
     invariant every done in outcomes[..at] { refresh_log.row(done, board) returned _ }
 
     refresh_log.row(outcome, board)
   }
 
-  if update.text.bytes != old_text { folder.save(name, update.text) }
+  if plan.text.bytes != old_text { folder.save(name, plan.text) }
 
   kept = outcomes.count(outcome => outcome.causes.is_empty())
   Counts { solved: outcomes.size - kept, kept }

@@ -2,7 +2,7 @@
 import ./solver { Solution }
 import ./stackup { Micrometers, Permittivity, Stackup }
 import ./stackup_file
-import ./table_update
+import ./table_plan { Plan }
 import ./width_table { Kind }
 
 type Sheet = (Micrometers, Permittivity)
@@ -23,7 +23,7 @@ fn stripline(above: Sheet, below: Sheet) -> Stackup {
 }
 
 fn only_solution(board: Stackup, kind: Kind) -> Solution {
-  table_update.plan(board, kind, []).outcomes[0].row.entry.solution
+  Plan(board, kind, []).outcomes[0].row.entry.solution
 }
 
 test "a pair midway between unlike sheets gets the same row either way up" {
@@ -41,7 +41,7 @@ test "a pair that's just off midway goes by its nearer plane" {
 
 test "a midway pair's row from an earlier table is kept, though it would now be solved otherwise" {
   earlier = "{width_table.header(:classes)}\nS,p,r,238,100,90.02,ok,90,18,A,508,4.4,B,508,2.2\n"
-  expect table_update.plan(stripline((508, 4.4), (508, 2.2)), :classes, earlier).text == earlier
+  expect Plan(stripline((508, 4.4), (508, 2.2)), :classes, earlier).text == earlier
 }
 
 // There are few choices, so that a trace is often midway between its planes.
@@ -63,7 +63,7 @@ fn board_of(layer_lines: [Text], signals: [Text]) -> Stackup {
 }
 
 fn solutions(board: Stackup, kind: Kind) -> Map<width_table.Key, Solution> {
-  outcomes = table_update.plan(board, kind, []).outcomes
+  outcomes = Plan(board, kind, []).outcomes
   Map.of(outcomes, outcome => (outcome.run.key, outcome.row.entry.solution))
 }
 

@@ -6,7 +6,7 @@ import ./main
 import ./samples { example, limited, split_example }
 import ./scenes { classes_of, logged_during, set_mode, start_watcher, tables_of, widths_of }
 import ./stackup_file
-import ./table_update
+import ./table_plan { Plan }
 
 const top_after_split = "\nTOP,1179,50,ok,50,35,,20,3.5,PWR,635,4.247\n"
 
@@ -318,8 +318,8 @@ fn expect_fresh_tables() {
   for entry in folder.walk(enter: _ => true) {
     name = entry.name.strip_suffix(".stackup") else continue
     board = stackup_file.parse(folder.read(entry.name))
-    expect folder.read_text("{name}.widths.csv") == table_update.plan(board, :widths, []).text
-    expect folder.read_text("{name}.classes.csv") == table_update.plan(board, :classes, []).text
+    expect folder.read_text("{name}.widths.csv") == Plan(board, :widths, []).text
+    expect folder.read_text("{name}.classes.csv") == Plan(board, :classes, []).text
   }
 }
 

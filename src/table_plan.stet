@@ -1,18 +1,13 @@
-// Goes from the text of the old table to the text of the new one.
+// Works out a table's new text from its old one, without touching any file.
 import ./revision { Outcome, follows_rules }
 import ./runs
 import ./stackup { Stackup }
 import ./text_lines { lines_of }
 import ./width_table { Kind, Table, is_written_as, lines_after_mark }
 
-pub data Update {
-  previous: Table,
-  unreadable_lines: List<Int>,
-  outcomes: List<Outcome>,
-  text: Text,
-}
+pub data Plan { previous: Table, unreadable_lines: List<Int>, outcomes: List<Outcome>, text: Text }
 
-pub fn plan(board: Stackup, kind: Kind, old_text: [u8]) -> Update {
+pub fn Plan.new(board: Stackup, kind: Kind, old_text: [u8]) -> Plan {
   proved require board.has_room()
 
   // The rules are applied to the rows that the old file has, for each run in order.
@@ -47,7 +42,7 @@ pub fn plan(board: Stackup, kind: Kind, old_text: [u8]) -> Update {
   (previous, unreadable_lines) = Table.parse(old_text, kind)
   outcomes = revision.revise(board, kind, previous.rows)
   text = Table { ..previous, rows: outcomes.map(outcome => outcome.row) }.text()
-  Update { previous, unreadable_lines, outcomes, text }
+  Plan { previous, unreadable_lines, outcomes, text }
 }
 
 spec fn is_unchanged(now: [u8], was: [u8]) -> Bool {
