@@ -3,7 +3,7 @@ import ./impedance { CrossSection }
 import ./references { Direction, Side }
 import ./runs { Run }
 import ./solver { Solution }
-import ./stackup { Layer, Micrometers, Ohms, Permittivity, Stackup, Thousandths, Width, max_width }
+import ./stackup { Layer, Micrometers, Ohms, Permittivity, Stackup, Thousandths, Width, one_meter }
 import ./width_table { Entry, Inputs, Key, Kind, Row, status_fits_planes }
 
 // Why a row was solved.
@@ -68,8 +68,8 @@ spec fn follows_from(outcome: Outcome, board: Stackup, old_row: Row?) -> Bool {
         outcome.causes,
         row.entry,
         outcome.row.entry.inputs,
-        board.narrowest_width(),
-        board.widest_width(outcome.run.at),
+        board.whole_minimum(),
+        board.whole_limit(outcome.run.at),
       )
     } else {
       outcome.causes == [:no_row]
@@ -98,7 +98,7 @@ spec fn can_be_made(solution: Solution, board: Stackup) -> Bool {
 // No trace is wider than its layer has room for, or calls for more than that.
 spec fn fits_layer(solution: Solution, layer: Layer) -> Bool {
   :signal(signal) = layer else return true
-  limit = signal.width_limit else return true
+  limit = signal.limit else return true
   match solution {
     :on_target(trace) | :at_minimum(trace) | :at_maximum(trace) => trace.width * 1000 <= limit.units
     :too_wide => false
@@ -110,7 +110,7 @@ spec fn fits_layer(solution: Solution, layer: Layer) -> Bool {
 // was held at a minimum that has since dropped, or is at odds with its layer's limit. Any other row
 // is solved afresh, and has a cause.
 spec fn is_kept_or_explained(outcome: Outcome, board: Stackup, previous: Row?) -> Bool {
-  widest = board.widest_width(outcome.run.at)
+  widest = board.whole_limit(outcome.run.at)
   if previous is some(row)
       and row.entry.inputs == outcome.row.entry.inputs
       and can_be_made(row.entry.solution, board)
@@ -121,7 +121,7 @@ spec fn is_kept_or_explained(outcome: Outcome, board: Stackup, previous: Row?) -
   } else {
     not outcome.causes.is_empty()
       and outcome.row
-        == solve_row(outcome.run.key, outcome.row.entry.inputs, board.narrowest_width(), widest)
+        == solve_row(outcome.run.key, outcome.row.entry.inputs, board.whole_minimum(), widest)
   }
 }
 
@@ -191,7 +191,7 @@ fn revise_run(board: Stackup, run: Run, old_row: Row?) -> Outcome {
   claim result.run == run and follows_from(result, board, old_row)
 
   inputs = inputs_of(board, run)
-  (narrowest, widest) = (board.narrowest_width(), board.widest_width(run.at))
+  (narrowest, widest) = (board.whole_minimum(), board.whole_limit(run.at))
   row = old_row else return Outcome {
     run,
     row: solve_row(run.key, inputs, narrowest, widest),
@@ -242,7 +242,7 @@ fn causes_to_solve(entry: Entry, now: Inputs, narrowest: Width, widest: Width?) 
 
 fn suits_limit(solution: Solution, widest: Width?) -> Bool {
   match solution {
-    :on_target(trace) | :at_minimum(trace) => trace.width <= (widest else max_width)
+    :on_target(trace) | :at_minimum(trace) => trace.width <= (widest else one_meter)
     :at_maximum(trace) => widest == trace.width
     :too_wide => widest is none
     :no_reference => true
@@ -318,8 +318,8 @@ pub proof fn turning_over_is_ignored(board: Stackup, turned: Stackup, run: Run) 
   require run.at < board.layers.size
 
   spec turned_run = Run { ..run, at: board.layers.size - 1 - run.at }
-  spec (narrowest, widest) = (board.narrowest_width(), board.widest_width(run.at))
-  claim turned.narrowest_width() == narrowest and turned.widest_width(turned_run.at) == widest
+  spec (narrowest, widest) = (board.whole_minimum(), board.whole_limit(run.at))
+  claim turned.whole_minimum() == narrowest and turned.whole_limit(turned_run.at) == widest
   claim if inputs_of(board, run) returns inputs
       and inputs_of(turned, turned_run) returns turned_inputs
       and solve_row(run.key, inputs, narrowest, widest) returns first

@@ -1,6 +1,6 @@
 // Finds the width that gives a trace its target impedance.
 import ./impedance { CrossSection }
-import ./stackup { Ohms, Thousandths, Width, as_float, max_width }
+import ./stackup { Ohms, Thousandths, Width, as_float, one_meter }
 
 // A width, and the impedance that it really gives.
 pub data Trace { width: Width, ohms: Thousandths }
@@ -60,7 +60,7 @@ pub fn solve(section: CrossSection, target: Ohms, narrowest: Width) -> Solution 
   }
 
   claim (result is :too_wide)
-    == (not is_too_high and section.ohms(F64(max_width)).v > as_float(target))
+    == (not is_too_high and section.ohms(F64(one_meter)).v > as_float(target))
   claim if result is :on_target(trace) { is_nearer_of_pair(trace.width, section, as_float(target)) }
 
   // The search starts just below the minimum, which only holds a trace back if that width is
@@ -68,7 +68,7 @@ pub fn solve(section: CrossSection, target: Ohms, narrowest: Width) -> Solution 
   goal = as_float(target)
   start: Width = max(narrowest - 1, 1)
   if section.ohms(F64(start)).v < goal { return :at_minimum(trace_at(section, narrowest)) }
-  if section.ohms(F64(max_width)).v > goal { return :too_wide }
+  if section.ohms(F64(one_meter)).v > goal { return :too_wide }
 
   width = nearest_width(section, goal, start)
   if width < narrowest { return :at_minimum(trace_at(section, narrowest)) }
@@ -78,7 +78,7 @@ pub fn solve(section: CrossSection, target: Ohms, narrowest: Width) -> Solution 
 // Whether the impedance crosses the goal between `low` and the next width, and `width` is whichever
 // of those two comes nearer.
 spec fn is_nearer_at(low: Int, width: Width, section: CrossSection, goal: F64) -> Bool {
-  if not 1 <= low < max_width { return false }
+  if not 1 <= low < one_meter { return false }
   (narrow, wide) = (section.ohms(F64(low)).v, section.ohms(F64(low + 1)).v)
   not narrow < goal
     and not wide > goal
@@ -92,13 +92,13 @@ spec fn is_nearer_of_pair(width: Width, section: CrossSection, goal: F64) -> Boo
 // Newton's method, on whole widths. Impedance falls as a trace widens, so the answer stays between
 // `low` and `high`. Each step lands strictly between them, so the search ends whatever the slope.
 fn nearest_width(section: CrossSection, goal: F64, start: Width) -> Width {
-  proved require start < max_width
+  proved require start < one_meter
   proved require not section.ohms(F64(start)).v < goal
-  proved require not section.ohms(F64(max_width)).v > goal
+  proved require not section.ohms(F64(one_meter)).v > goal
   claim result >= start
   claim is_nearer_of_pair(result, section, goal)
 
-  var low: Width = start, high: Width = max_width, width: Width = start
+  var low: Width = start, high: Width = one_meter, width: Width = start
   while high - low > 1 {
     invariant not section.ohms(F64(low)).v < goal and not section.ohms(F64(high)).v > goal
     decreases high - low

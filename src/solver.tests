@@ -34,7 +34,7 @@ test "a width is held at the limit, and shows the impedance that it gives there"
 test "a limit only holds a trace that would be wider" {
   free = solve(microstrip(1600), 50, 100)
   width = free.trace()?.width else panic("it's within reach")
-  expect solve_within(microstrip(1600), 50, 100, each(none, some(width), some(max_width))) == free
+  expect solve_within(microstrip(1600), 50, 100, each(none, some(width), some(one_meter))) == free
   expect solve_within(microstrip(1600), 50, 100, width - 1) is :at_maximum(_)
 }
 
@@ -74,7 +74,7 @@ test "no neighboring width is nearer to the target" (
   section = around.section(gap)
   trace = solve(section, target, narrowest).trace() else return
   miss = (section.ohms(F64(trace.width)).v - as_float(target)).abs()
-  for other in max(trace.width - 1, narrowest)..=min(trace.width + 1, max_width) {
+  for other in max(trace.width - 1, narrowest)..=min(trace.width + 1, one_meter) {
     expect miss <= (section.ohms(F64(other)).v - as_float(target)).abs()
   }
 }
@@ -113,7 +113,7 @@ test "on ordinary boards, the width is the best of all that are allowed" {
 
 // A trace that's too wide to have a width counts as wider than any that has one.
 fn solved_width(section: CrossSection, target: Ohms, narrowest: Width) -> Int {
-  solve(section, target, narrowest).trace()?.width else max_width + 1
+  solve(section, target, narrowest).trace()?.width else one_meter + 1
 }
 
 // Solves pairs from the narrowest gap to the widest, and then a single trace of half their target.

@@ -7,17 +7,19 @@ pub type Micrometers = Thousandths where 0 < it <= 1_000_000
 pub type Ohms = Thousandths where 0 < it <= 10_000
 pub type Permittivity = Thousandths where 1 <= it <= 10_000
 
-// A trace's width, in whole micrometers.
-pub const max_width = 1_000_000
-pub type Width = Int where 1 <= it <= max_width
+pub const one_meter = 1_000_000
 
-// `width_limit` is the widest trace that the layer has room for, in any class or region.
+// A trace's width, in whole micrometers.
+pub type Width = Int where 1 <= it <= one_meter
+
+// `limit` is the file's max_width_um: the widest trace that the layer has room for, in any class or
+// region.
 pub data Signal {
   name: Text,
   region: Text,
   copper: Micrometers,
   target: Ohms,
-  width_limit: Micrometers? = none,
+  limit: Micrometers? = none,
 }
 
 pub data Plane { name: Text, copper: Micrometers, split_in: List<Text> }
@@ -46,7 +48,7 @@ pub fn Layer.thickness(self) -> Micrometers {
 }
 
 // The fabricator's minimum may be a fraction, as 3.5 mil is 88.9 micrometers.
-pub fn Stackup.narrowest_width(self) -> Width {
+pub fn Stackup.whole_minimum(self) -> Width {
   claim (result - 1) * 1000 < @minimum_width.units <= result * 1000
 
   @minimum_width.units.ceil_div(1000)
@@ -55,25 +57,25 @@ pub fn Stackup.narrowest_width(self) -> Width {
 // Whether every limit leaves room for a whole width that's no less than the minimum.
 pub spec fn Stackup.has_room(self) -> Bool {
   every layer in @layers {
-    if layer is :signal(signal) and signal.width_limit is some(limit) {
+    if layer is :signal(signal) and signal.limit is some(limit) {
       limit.units / 1000 * 1000 >= @minimum_width.units
     }
   }
 }
 
 // The widest trace that the layer at `at` has room for, or none if it has no limit.
-pub fn Stackup.widest_width(self, at: Size) -> Width? {
+pub fn Stackup.whole_limit(self, at: Size) -> Width? {
   require at < @layers.size
   proved require @has_room()
-  claim if result is some(width) { width >= @narrowest_width() }
-  claim if @layers[at] is :signal(signal) and signal.width_limit is some(limit) {
+  claim if result is some(width) { width >= @whole_minimum() }
+  claim if @layers[at] is :signal(signal) and signal.limit is some(limit) {
     result is some(width) and width * 1000 <= limit.units < (width + 1) * 1000
   } else {
     result is none
   }
 
   :signal(signal) = @layers[at] else return none
-  limit = try signal.width_limit
+  limit = try signal.limit
   limit.units / 1000
 }
 

@@ -171,11 +171,9 @@ fn Draft.finish(take self) -> Stackup {
 fn check_limits(board: Stackup, signal_lines: Map<Text, Int>) {
   claim succeeds == board.has_room()
 
-  narrowest = board.narrowest_width()
+  narrowest = board.whole_minimum()
   for layer in board.layers {
-    if layer is :signal(signal)
-        and signal.width_limit is some(limit)
-        and limit.units < narrowest * 1000 {
+    if layer is :signal(signal) and signal.limit is some(limit) and limit.units < narrowest * 1000 {
       fail Invalid {
         line: signal_lines.get(signal.name) else panic("every signal layer has a line"),
         problem: "max_width_um is below the narrowest width that can be made, which is {narrowest}",
@@ -230,7 +228,7 @@ fn Draft.read_signal(self, name: Str, words: [Str]) -> Signal {
     copper: fields.length("copper_um"),
     target: fields.target(),
     region: @read_region(fields.text("region")),
-    width_limit: fields.optional_length("max_width_um"),
+    limit: fields.optional_length("max_width_um"),
   }
 }
 

@@ -11,7 +11,7 @@ const sample = """
 
 test "every kind of line is read" {
   board = parse(sample)
-  expect board.minimum_width == 88.9 and board.narrowest_width() == 89
+  expect board.minimum_width == 88.9 and board.whole_minimum() == 89
   expect board.layers == [
     Layer.signal(Signal { name: "TOP", region: "cpu", copper: 17.5, target: 50 }),
     Layer.dielectric(Dielectric { thickness: 100, er: 4.2 }),
@@ -198,7 +198,7 @@ fn limit_complaint(limit: Str) -> Text { complaint("TOP", "TOP max_width_um={lim
 
 test "a signal layer may have a width limit, which is a length like the others" {
   expect parse(sample.replace("TOP", "TOP max_width_um=394.9")).layers[0] is :signal(top)
-    and top.width_limit == 394.9
+    and top.limit == 394.9
   expect limit_complaint("1000000") == "accepted"
   expect limit_complaint(each("wide", "", "300.0001"))
     == "5: max_width_um must be a number with at most 3 decimal places"
