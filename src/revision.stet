@@ -3,7 +3,9 @@ import ./impedance { CrossSection }
 import ./references { Direction, Side }
 import ./runs { Run }
 import ./solver { Solution }
-import ./stackup { Layer, Micrometers, Ohms, Permittivity, Stackup, Thousandths, Width, one_meter }
+import ./stackup {
+  Bounds, Layer, Micrometers, Ohms, Permittivity, Stackup, Thousandths, Width, one_meter,
+}
 import ./width_table { Entry, Inputs, Key, Kind, Row, status_fits_planes }
 
 // Why a row was solved.
@@ -68,8 +70,7 @@ spec fn follows_from(outcome: Outcome, board: Stackup, old_row: Row?) -> Bool {
         outcome.causes,
         row.entry,
         outcome.row.entry.inputs,
-        board.whole_minimum(),
-        board.whole_limit(outcome.run.at),
+        board.bounds(outcome.run.at),
       )
     } else {
       outcome.causes == [:no_row]
@@ -110,49 +111,34 @@ spec fn fits_layer(solution: Solution, layer: Layer) -> Bool {
 // was held at a minimum that has since dropped, or is at odds with its layer's limit. Any other row
 // is solved afresh, and has a cause.
 spec fn is_kept_or_explained(outcome: Outcome, board: Stackup, previous: Row?) -> Bool {
-  widest = board.whole_limit(outcome.run.at)
+  bounds = board.bounds(outcome.run.at)
   if previous is some(row)
       and row.entry.inputs == outcome.row.entry.inputs
       and can_be_made(row.entry.solution, board)
-      and not is_at_odds(row.entry.solution, widest)
+      and not is_at_odds(row.entry.solution, bounds.limit)
       and not (row.entry.solution is :at_minimum(trace)
         and (trace.width - 1) * 1000 >= board.minimum_width.units) {
     outcome.row == row and outcome.causes.is_empty()
   } else {
     not outcome.causes.is_empty()
-      and outcome.row
-        == solve_row(outcome.run.key, outcome.row.entry.inputs, board.whole_minimum(), widest)
+      and outcome.row == solve_row(outcome.run.key, outcome.row.entry.inputs, bounds)
   }
 }
 
-spec fn is_at_odds(solution: Solution, widest: Width?) -> Bool {
-  (solution.trace() is some(trace) and widest is some(limit) and trace.width > limit)
-    or (solution is :too_wide and widest is not none)
-    or (solution is :at_maximum(held) and widest != held.width)
+spec fn is_at_odds(solution: Solution, limit: Width?) -> Bool {
+  (solution.trace() is some(trace) and limit is some(width) and trace.width > width)
+    or (solution is :too_wide and limit is not none)
+    or (solution is :at_maximum(held) and limit != held.width)
 }
 
 // The causes are each thing that changed, with its old and new values, and nothing that didn't.
-spec fn are_the_changes(
-  causes: [Cause],
-  entry: Entry,
-  now: Inputs,
-  narrowest: Width,
-  widest: Width?,
-) -> Bool {
+spec fn are_the_changes(causes: [Cause], entry: Entry, now: Inputs, bounds: Bounds) -> Bool {
   opaque
 
-  every cause: Cause {
-    causes.has(cause) == has_happened(cause, entry, now, narrowest, widest)
-  }
+  every cause: Cause { causes.has(cause) == has_happened(cause, entry, now, bounds) }
 }
 
-spec fn has_happened(
-  cause: Cause,
-  entry: Entry,
-  inputs: Inputs,
-  narrowest: Width,
-  widest: Width?,
-) -> Bool {
+spec fn has_happened(cause: Cause, entry: Entry, inputs: Inputs, bounds: Bounds) -> Bool {
   match cause {
     :no_row => false
     :plane(direction, was, now) => was != now
@@ -169,10 +155,10 @@ spec fn has_happened(
     :copper(was, now) => was != now and was == entry.inputs.copper and now == inputs.copper
     :minimum(width) => (entry.solution is :on_target(free) | :at_maximum(free)
         and free.width == width
-        and width < narrowest)
-      or (entry.solution is :at_minimum(held) and held.width == width and width != narrowest)
-    :limit(now, old_width) => is_at_odds(entry.solution, widest)
-      and now == widest
+        and width < bounds.minimum)
+      or (entry.solution is :at_minimum(held) and held.width == width and width != bounds.minimum)
+    :limit(now, old_width) => is_at_odds(entry.solution, bounds.limit)
+      and now == bounds.limit
       and old_width == entry.solution.trace()?.width
   }
 }
@@ -191,17 +177,14 @@ fn revise_run(board: Stackup, run: Run, old_row: Row?) -> Outcome {
   claim result.run == run and follows_from(result, board, old_row)
 
   inputs = inputs_of(board, run)
-  (narrowest, widest) = (board.whole_minimum(), board.whole_limit(run.at))
-  row = old_row else return Outcome {
-    run,
-    row: solve_row(run.key, inputs, narrowest, widest),
-    causes: [:no_row],
+  bounds = board.bounds(run.at)
+  causes: List<Cause> = match old_row {
+    some(row) => causes_to_solve(row.entry, inputs, bounds)
+    none => [:no_row]
   }
 
-  causes = causes_to_solve(row.entry, inputs, narrowest, widest)
-  if causes.is_empty() { return Outcome { run, row, causes } }
-
-  Outcome { run, row: solve_row(run.key, inputs, narrowest, widest), causes }
+  if causes.is_empty() and old_row is some(row) { return Outcome { run, row, causes } }
+  Outcome { run, row: solve_row(run.key, inputs, bounds), causes }
 }
 
 fn inputs_of(board: Stackup, run: Run) -> Inputs {
@@ -216,8 +199,8 @@ fn inputs_of(board: Stackup, run: Run) -> Inputs {
   }
 }
 
-fn causes_to_solve(entry: Entry, now: Inputs, narrowest: Width, widest: Width?) -> List<Cause> {
-  claim are_the_changes(result, entry, now, narrowest, widest)
+fn causes_to_solve(entry: Entry, now: Inputs, bounds: Bounds) -> List<Cause> {
+  claim are_the_changes(result, entry, now, bounds)
 
   was = entry.inputs
   var causes =
@@ -225,28 +208,28 @@ fn causes_to_solve(entry: Entry, now: Inputs, narrowest: Width, widest: Width?) 
   if was.target != now.target { causes.push(:target(was.target, now.target)) }
   if was.gap != now.gap { causes.push(:gap(was.gap, now.gap)) }
   if was.copper != now.copper { causes.push(:copper(was.copper, now.copper)) }
-  match entry.solution {
-    :on_target(trace) | :at_maximum(trace) => if trace.width < narrowest {
-      causes.push(:minimum(trace.width))
-    }
-    :at_minimum(trace) => if trace.width != narrowest { causes.push(:minimum(trace.width)) }
-    :too_wide | :no_reference => {}
-  }
-
-  if not suits_limit(entry.solution, widest) {
-    causes.push(:limit(widest, entry.solution.trace()?.width))
-  }
-
+  if minimum_cause(entry.solution, bounds.minimum) is some(cause) { causes.push(cause) }
+  if limit_cause(entry.solution, bounds.limit) is some(cause) { causes.push(cause) }
   causes
 }
 
-fn suits_limit(solution: Solution, widest: Width?) -> Bool {
-  match solution {
-    :on_target(trace) | :at_minimum(trace) => trace.width <= (widest else one_meter)
-    :at_maximum(trace) => widest == trace.width
-    :too_wide => widest is none
+// This and the next return none if the old row still suits their bound. A row that's held at a
+// bound only suits it while that bound stays where it was.
+fn minimum_cause(solution: Solution, minimum: Width) -> Cause? {
+  trace = try solution.trace()
+  suits = if solution is :at_minimum(_) { trace.width == minimum } else { trace.width >= minimum }
+  if suits { none } else { :minimum(trace.width) }
+}
+
+fn limit_cause(solution: Solution, limit: Width?) -> Cause? {
+  suits = match solution {
+    :on_target(trace) | :at_minimum(trace) => trace.width <= (limit else one_meter)
+    :at_maximum(trace) => limit == trace.width
+    :too_wide => limit is none
     :no_reference => true
   }
+
+  if suits { none } else { :limit(limit, solution.trace()?.width) }
 }
 
 fn side_changes(direction: Direction, was: Side, now: Side) -> List<Cause> {
@@ -259,17 +242,17 @@ fn side_changes(direction: Direction, was: Side, now: Side) -> List<Cause> {
   causes
 }
 
-fn solve_row(key: Key, inputs: Inputs, narrowest: Width, widest: Width?) -> Row {
+fn solve_row(key: Key, inputs: Inputs, bounds: Bounds) -> Row {
   // The row's width is solved from the very inputs that it records.
   claim result.entry.key == key and result.entry.inputs == inputs
   claim if CrossSection.of(inputs.copper, inputs.above, inputs.below, inputs.gap) is some(section) {
-    result.entry.solution == solver.solve_within(section, inputs.target, narrowest, widest)
+    result.entry.solution == solver.solve_within(section, inputs.target, bounds)
   }
 
   solution: Solution = match CrossSection.of(
     inputs.copper, inputs.above, inputs.below, inputs.gap,
   ) {
-    some(section) => solver.solve_within(section, inputs.target, narrowest, widest)
+    some(section) => solver.solve_within(section, inputs.target, bounds)
     none => :no_reference
   }
 
@@ -298,15 +281,9 @@ pub proof fn classes_are_ignored(a: Stackup, b: Stackup, previous: [Row]) {
 
 // A row's width, impedance and status don't depend on its names, or on which table it's in. So a
 // single-trace class gets what its layer would with that target and region.
-pub proof fn names_are_ignored(
-  class: Key,
-  layer: Key,
-  inputs: Inputs,
-  narrowest: Width,
-  widest: Width?,
-) {
-  claim if solve_row(class, inputs, narrowest, widest) returns first
-      and solve_row(layer, inputs, narrowest, widest) returns second {
+pub proof fn names_are_ignored(class: Key, layer: Key, inputs: Inputs, bounds: Bounds) {
+  claim if solve_row(class, inputs, bounds) returns first
+      and solve_row(layer, inputs, bounds) returns second {
     first.entry.solution == second.entry.solution
   }
 }
@@ -318,31 +295,25 @@ pub proof fn turning_over_is_ignored(board: Stackup, turned: Stackup, run: Run) 
   require run.at < board.layers.size
 
   spec turned_run = Run { ..run, at: board.layers.size - 1 - run.at }
-  spec (narrowest, widest) = (board.whole_minimum(), board.whole_limit(run.at))
-  claim turned.whole_minimum() == narrowest and turned.whole_limit(turned_run.at) == widest
+  spec bounds = board.bounds(run.at)
+  claim turned.bounds(turned_run.at) == bounds
   claim if inputs_of(board, run) returns inputs
       and inputs_of(turned, turned_run) returns turned_inputs
-      and solve_row(run.key, inputs, narrowest, widest) returns first
-      and solve_row(run.key, turned_inputs, narrowest, widest) returns second {
+      and solve_row(run.key, inputs, bounds) returns first
+      and solve_row(run.key, turned_inputs, bounds) returns second {
     first.entry.solution == second.entry.solution
   }
 
   if inputs_of(board, run) returns inputs and inputs_of(turned, turned_run) returns turned_inputs {
     references.turning_over_swaps_sides(board.layers, run.at, run.region)
-    which_side_is_ignored(run.key, inputs, turned_inputs, narrowest, widest)
+    which_side_is_ignored(run.key, inputs, turned_inputs, bounds)
   }
 }
 
-proof fn which_side_is_ignored(
-  key: Key,
-  inputs: Inputs,
-  swapped: Inputs,
-  narrowest: Width,
-  widest: Width?,
-) {
+proof fn which_side_is_ignored(key: Key, inputs: Inputs, swapped: Inputs, bounds: Bounds) {
   require swapped == Inputs { ..inputs, above: inputs.below, below: inputs.above }
-  claim if solve_row(key, inputs, narrowest, widest) returns first
-      and solve_row(key, swapped, narrowest, widest) returns second {
+  claim if solve_row(key, inputs, bounds) returns first
+      and solve_row(key, swapped, bounds) returns second {
     first.entry.solution == second.entry.solution
   }
 

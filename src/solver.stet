@@ -1,6 +1,6 @@
 // Finds the width that gives a trace its target impedance.
 import ./impedance { CrossSection }
-import ./stackup { Ohms, Thousandths, Width, as_float, one_meter }
+import ./stackup { Bounds, Ohms, Thousandths, Width, as_float, one_meter }
 
 // A width, and the impedance that it really gives.
 pub data Trace { width: Width, ohms: Thousandths }
@@ -25,38 +25,33 @@ pub fn Solution.trace(self) -> Trace? {
   }
 }
 
-// Solves a trace as if there were no limit, and then holds it at `widest` if it doesn't fit.
-pub fn solve_within(
-  section: CrossSection,
-  target: Ohms,
-  narrowest: Width,
-  widest: Width?,
-) -> Solution {
+// Solves a trace as if there were no limit, and then holds it at the limit if it doesn't fit.
+pub fn solve_within(section: CrossSection, target: Ohms, bounds: Bounds) -> Solution {
   // Only a trace that would be wider than the limit, or too wide, is any different for it.
-  spec unlimited = solve(section, target, narrowest)
-  claim if widest is some(limit)
+  spec unlimited = solve(section, target, bounds.minimum)
+  claim if bounds.limit is some(limit)
       and (unlimited is :too_wide or (unlimited.trace() is some(trace) and trace.width > limit)) {
     result is :at_maximum(held) and held.width == limit
   } else {
     result == unlimited
   }
 
-  free = solve(section, target, narrowest)
-  limit = widest else return free
+  free = solve(section, target, bounds.minimum)
+  limit = bounds.limit else return free
   fits = free.trace() is some(trace) and trace.width <= limit
   if fits { free } else { :at_maximum(trace_at(section, limit)) }
 }
 
-pub fn solve(section: CrossSection, target: Ohms, narrowest: Width) -> Solution {
+pub fn solve(section: CrossSection, target: Ohms, minimum: Width) -> Solution {
   claim result is not :no_reference | :at_maximum(_)
-  claim if result is :on_target(trace) { trace.width >= narrowest }
-  claim if result is :at_minimum(trace) { trace.width == narrowest }
+  claim if result is :on_target(trace) { trace.width >= minimum }
+  claim if result is :at_minimum(trace) { trace.width == minimum }
 
   // By the formulas, it only gives up on a target that's out of reach at one end or the other.
-  spec is_too_high = section.ohms(F64(max(narrowest - 1, 1))).v < as_float(target)
+  spec is_too_high = section.ohms(F64(max(minimum - 1, 1))).v < as_float(target)
   claim if is_too_high { result is :at_minimum(_) }
   claim if result is :at_minimum(_) {
-    is_too_high or (narrowest > 1 and is_nearer_of_pair(narrowest - 1, section, as_float(target)))
+    is_too_high or (minimum > 1 and is_nearer_of_pair(minimum - 1, section, as_float(target)))
   }
 
   claim (result is :too_wide)
@@ -66,12 +61,12 @@ pub fn solve(section: CrossSection, target: Ohms, narrowest: Width) -> Solution 
   // The search starts just below the minimum, which only holds a trace back if that width is
   // nearer.
   goal = as_float(target)
-  start: Width = max(narrowest - 1, 1)
-  if section.ohms(F64(start)).v < goal { return :at_minimum(trace_at(section, narrowest)) }
+  start: Width = max(minimum - 1, 1)
+  if section.ohms(F64(start)).v < goal { return :at_minimum(trace_at(section, minimum)) }
   if section.ohms(F64(one_meter)).v > goal { return :too_wide }
 
   width = nearest_width(section, goal, start)
-  if width < narrowest { return :at_minimum(trace_at(section, narrowest)) }
+  if width < minimum { return :at_minimum(trace_at(section, minimum)) }
   :on_target(trace_at(section, width))
 }
 

@@ -26,7 +26,8 @@ test "a target that no width reaches has no width" {
 
 test "a width is held at the limit, and shows the impedance that it gives there" {
   // No width reaches the second target.
-  expect solve_within(microstrip(100), each(30, 0.001), 75, 150) is :at_maximum(trace)
+  expect solve_within(microstrip(100), each(30, 0.001), Bounds { minimum: 75, limit: 150 })
+      is :at_maximum(trace)
     and trace.width == 150
     and 52 < trace.ohms < 54
 }
@@ -34,13 +35,16 @@ test "a width is held at the limit, and shows the impedance that it gives there"
 test "a limit only holds a trace that would be wider" {
   free = solve(microstrip(1600), 50, 100)
   width = free.trace()?.width else panic("it's within reach")
-  expect solve_within(microstrip(1600), 50, 100, each(none, some(width), some(one_meter))) == free
-  expect solve_within(microstrip(1600), 50, 100, width - 1) is :at_maximum(_)
+  limit: Width? = each(none, some(width), some(one_meter))
+  expect solve_within(microstrip(1600), 50, Bounds { minimum: 100, limit }) == free
+  expect solve_within(microstrip(1600), 50, Bounds { minimum: 100, limit: width - 1 })
+    is :at_maximum(_)
 }
 
 test "where the limit is the minimum, the status says which of them holds the trace" {
-  expect solve_within(microstrip(100), 90, 150, 150) is :at_minimum(_)
-  expect solve_within(microstrip(100), 30, 150, 150) is :at_maximum(_)
+  bounds = Bounds { minimum: 150, limit: 150 }
+  expect solve_within(microstrip(100), 90, bounds) is :at_minimum(_)
+  expect solve_within(microstrip(100), 30, bounds) is :at_maximum(_)
 }
 
 test "four Newton steps from the minimum come within a micrometer" {
@@ -68,13 +72,13 @@ fn Surroundings.section(self, gap: Micrometers? = none) -> CrossSection {
 test "no neighboring width is nearer to the target" (
   around: Surroundings,
   target: Ohms,
-  narrowest: Width,
+  minimum: Width,
   gap: Micrometers?,
 ) {
   section = around.section(gap)
-  trace = solve(section, target, narrowest).trace() else return
+  trace = solve(section, target, minimum).trace() else return
   miss = (section.ohms(F64(trace.width)).v - as_float(target)).abs()
-  for other in max(trace.width - 1, narrowest)..=min(trace.width + 1, one_meter) {
+  for other in max(trace.width - 1, minimum)..=min(trace.width + 1, one_meter) {
     expect miss <= (section.ohms(F64(other)).v - as_float(target)).abs()
   }
 }
@@ -112,8 +116,8 @@ test "on ordinary boards, the width is the best of all that are allowed" {
 }
 
 // A trace that's too wide to have a width counts as wider than any that has one.
-fn solved_width(section: CrossSection, target: Ohms, narrowest: Width) -> Int {
-  solve(section, target, narrowest).trace()?.width else one_meter + 1
+fn solved_width(section: CrossSection, target: Ohms, minimum: Width) -> Int {
+  solve(section, target, minimum).trace()?.width else one_meter + 1
 }
 
 // Solves pairs from the narrowest gap to the widest, and then a single trace of half their target.
@@ -121,10 +125,10 @@ fn widths_by_gap(
   around: Surroundings,
   gaps: [Micrometers],
   half: Ohms,
-  narrowest: Width,
+  minimum: Width,
 ) -> List<Int> {
-  pairs = gaps.sorted().map(gap => solved_width(around.section(gap), half + half, narrowest))
-  pairs + [solved_width(around.section(), half, narrowest)]
+  pairs = gaps.sorted().map(gap => solved_width(around.section(gap), half + half, minimum))
+  pairs + [solved_width(around.section(), half, minimum)]
 }
 
 test "on ordinary boards, a pair widens with its gap, up to a single trace of half its target" {

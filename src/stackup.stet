@@ -63,20 +63,28 @@ pub spec fn Stackup.has_room(self) -> Bool {
   }
 }
 
-// The widest trace that the layer at `at` has room for, or none if it has no limit.
-pub fn Stackup.whole_limit(self, at: Size) -> Width? {
+// The whole widths that a layer's traces may have: from the fabricator's minimum, up to the layer's
+// limit if it has one.
+pub data Bounds { minimum: Width, limit: Width? }
+
+// Returns the bounds of the layer at `at`. Its limit is rounded down.
+pub fn Stackup.bounds(self, at: Size) -> Bounds {
   require at < @layers.size
   proved require @has_room()
-  claim if result is some(width) { width >= @whole_minimum() }
+  claim result.minimum == @whole_minimum()
+  claim if result.limit is some(width) { width >= result.minimum }
   claim if @layers[at] is :signal(signal) and signal.limit is some(limit) {
-    result is some(width) and width * 1000 <= limit.units < (width + 1) * 1000
+    result.limit is some(width) and width * 1000 <= limit.units < (width + 1) * 1000
   } else {
-    result is none
+    result.limit is none
   }
 
-  :signal(signal) = @layers[at] else return none
-  limit = try signal.limit
-  limit.units / 1000
+  minimum = @whole_minimum()
+  if @layers[at] is :signal(signal) and signal.limit is some(limit) {
+    return Bounds { minimum, limit: limit.units / 1000 }
+  }
+
+  Bounds { minimum, limit: none }
 }
 
 pub fn as_float(number: Thousandths) -> F64 { F64(number.units) / 1000.0 }

@@ -171,12 +171,12 @@ fn Draft.finish(take self) -> Stackup {
 fn check_limits(board: Stackup, signal_lines: Map<Text, Int>) {
   claim succeeds == board.has_room()
 
-  narrowest = board.whole_minimum()
+  minimum = board.whole_minimum()
   for layer in board.layers {
-    if layer is :signal(signal) and signal.limit is some(limit) and limit.units < narrowest * 1000 {
+    if layer is :signal(signal) and signal.limit is some(limit) and limit.units < minimum * 1000 {
       fail Invalid {
         line: signal_lines.get(signal.name) else panic("every signal layer has a line"),
-        problem: "max_width_um is below the narrowest width that can be made, which is {narrowest}",
+        problem: "max_width_um is below the narrowest width that can be made, which is {minimum}",
       }
     }
   }
