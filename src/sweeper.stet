@@ -1,5 +1,6 @@
-// Finds the changes that Linux doesn't report, such as a save through another hard link or in a
-// folder that couldn't be watched, by sweeping the design folder at intervals.
+// Sweeps the whole design folder at intervals. The first sweep finds every stackup, so that each is
+// refreshed at the start. Later ones find the changes that Linux doesn't report, such as a save
+// through another hard link or in a folder that couldn't be watched.
 import io
 import logging
 import sha256
@@ -17,21 +18,33 @@ fn Version.differs_from(self, earlier: Version) -> Bool {
   @stat != earlier.stat or (@digest is not none and @digest != earlier.digest)
 }
 
-type Step = retry_unwatched(folder: Text) | check_stackup(path: Text) | search(folder: Text)
+// This only decides what becomes of a folder that the sweep can't list.
+type SweepKind =
+  // Setting up the watch silently leaves out any folder that it can't read, so only the next sweep
+  // can tell which those were. The folder gets a warning, and is marked as unwatched.
+  | after_new_watch
+  // The folder is either still watched or already marked, so it's just passed over.
+  | routine
+
+type Step =
+  | retry_unwatched(folder: Text)
+  | check_stackup(path: Text)
+  | search(folder: Text, kind: SweepKind)
 
 pub type Sweeper {
   top: Path,
   next_sweep: MonotonicTime,
+  next_kind: SweepKind = :after_new_watch,
   steps: List<Step> = [],                // what's left of the present sweep, last step first
   versions: Map<Text, Version> = Map(),  // each stackup as it was at its last refresh
   unwatched: Set<Text> = Set(),          // folders that the watch may have had to leave out
-  has_new_watch: Bool = true,            // the watch was set up since the last sweep began
-  follows_new_watch: Bool = false,       // the present sweep is the first since it was
 }
 
+// `changed` is the stackups that need a refresh. `needs_rescan` asks for the watch to be set up
+// again, so that it takes in a folder that it had left out.
 pub data Findings { changed: List<Text> = [], needs_rescan: Bool = false }
 
-// The first sweep is due at once, and finds every stackup.
+// The first sweep is due at once.
 pub fn Sweeper.new(top: Path) -> Sweeper { Sweeper { top, next_sweep: Clock.monotonic() } }
 
 // Call this before a refresh, and not after it, or a save in between would be taken as handled.
@@ -42,8 +55,9 @@ pub fn Sweeper.remember(edit self, path: Str) {
   }
 }
 
+// Whenever file_watch reports lost events, it has just set the watch up again.
 pub fn Sweeper.note_lost_events(edit self) {
-  @has_new_watch = true
+  @next_kind = :after_new_watch
   @next_sweep = Clock.monotonic()
 }
 
@@ -78,9 +92,9 @@ pub fn Sweeper.advance(edit self, time: Duration) -> Findings {
   while Clock.monotonic() - start < time {
     step = @steps.pop() else break
     match step {
-      :retry_unwatched(folder) => if @retry_unwatched(folder) { findings.needs_rescan = true }
-      :check_stackup(path) => if @check_stackup(path) { findings.changed.push(path) }
-      :search(folder) => findings.changed.append(@search(folder))
+      :retry_unwatched(folder) => @retry_unwatched(folder, edit findings)
+      :check_stackup(path) => @check_stackup(path, edit findings)
+      :search(folder, kind) => @search(folder, kind, edit findings)
     }
   }
 
@@ -89,41 +103,43 @@ pub fn Sweeper.advance(edit self, time: Duration) -> Findings {
 
 fn Sweeper.begin_sweep(edit self) {
   @next_sweep = Clock.monotonic() + sweep_interval
-  @follows_new_watch = replace(edit @has_new_watch, false)
-  @steps.push(:search(""))
+  @steps.push(:search("", @next_kind))
+  @next_kind = :routine
   for path, _ in @versions { @steps.push(:check_stackup(path)) }
   for folder in @unwatched { @steps.push(:retry_unwatched(folder)) }
 }
 
-// Returns whether the folder's trouble is over, as it is if the folder has gone.
-fn Sweeper.retry_unwatched(edit self, folder: Str) -> Bool {
-  _ = design_folder.list(@top, folder) catch _ { return false }
-  @unwatched.swap_remove(folder)
+// Asks for a rescan once the folder's trouble is over, as it is if the folder has gone.
+fn Sweeper.retry_unwatched(edit self, folder: Str, edit findings: Findings) {
+  _ = design_folder.list(@top, folder) catch _ { return }
+  _ = @unwatched.swap_remove(folder)
+
+  // This leaves `next_kind` alone, since the rescan hasn't happened yet. Once it has, file_watch
+  // reports it as lost events, and `note_lost_events` calls for the sweep that has to follow it.
+  findings.needs_rescan = true
 }
 
-// Returns whether the stackup has changed since its last refresh, and forgets it if it's gone.
-fn Sweeper.check_stackup(edit self, path: Str) -> Bool {
+// Reports the stackup if it has changed since its last refresh, and forgets it if it's gone.
+fn Sweeper.check_stackup(edit self, path: Str, edit findings: Findings) {
   // One that's out of reach, as in a closed folder, is left for a later sweep.
-  found = @version_of(path) catch _ { return false }
-  version = found else {
-    _ = @versions.swap_remove(path)
-    return false
+  found = @version_of(path) catch _ { return }
+  match found {
+    some(version) => if @versions.get(path) is some(earlier) and version.differs_from(earlier) {
+      findings.changed.push(path)
+    }
+    none => _ = @versions.swap_remove(path)
   }
-
-  @versions.get(path) is some(earlier) and version.differs_from(earlier)
 }
 
-// Returns the folder's stackups that have had no refresh, and leaves its folders for later steps.
-fn Sweeper.search(edit self, folder: Str) -> List<Text> {
+// Reports the folder's stackups that have had no refresh, and leaves its folders for later steps.
+fn Sweeper.search(edit self, folder: Str, kind: SweepKind, edit findings: Findings) {
   listing = design_folder.list(@top, folder) catch e {
-    // A new watch silently leaves out what it can't read. A folder that fails later is still
-    // watched, and needs no more than the next sweep.
-    if @follows_new_watch { @note_unwatched(folder, e.reason) }
-    return []
+    if kind is :after_new_watch { @note_unwatched(folder, e.reason) }
+    return
   }
 
-  for below in reverse listing.folders { @steps.push(:search(below)) }
-  listing.stackups.filter(path => not @versions.has(path))
+  for below in reverse listing.folders { @steps.push(:search(below, kind)) }
+  findings.changed.append(listing.stackups.filter(path => not @versions.has(path)))
 }
 
 fn Sweeper.version_of(self, path: Str) -> Version? {
