@@ -1,6 +1,6 @@
 import ./samples { edited, five_layers, with_classes }
 import ./stackup_file
-import ./width_table { Kind }
+import ./table_row { Kind }
 
 // Returns why the first row is solved again when one stackup is saved over another.
 fn why(before: Str, after: Str, kind: Kind = :widths) -> Text {

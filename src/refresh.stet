@@ -6,8 +6,9 @@ import system
 import ./refresh_log { Counts }
 import ./stackup { Stackup }
 import ./stackup_file
+import ./table_file { Table }
 import ./table_plan { Plan }
-import ./width_table { Kind, Table }
+import ./table_row { Kind }
 
 fn table_path(stackup_path: Str, kind: Kind) -> Text {
   "{stackup_path.trim_suffix(stackup_file.suffix)}.{kind.name}.csv"
@@ -85,7 +86,7 @@ fn rewrite_or_report(folder: io.Folder, path: Str, board: Stackup, kind: Kind) -
 
   counts = rewrite_table(folder, path, board, kind) catch failure {
     match failure {
-      width_table.NotAWidthTable(_) => {
+      table_file.NotATable(_) => {
         refresh_log.other_file(table_path(path, kind))
         return :failed(:finished)
       }
@@ -121,7 +122,7 @@ fn rewrite_table(folder: io.Folder, path: Str, board: Stackup, kind: Kind) -> Co
       and planned_kind == kind
       and (was_read(table_path(path, kind), old_text)
         or (old_text.is_empty() and was_missing(table_path(path, kind))))
-      and (not is_unwanted or width_table.has_header(old_text, kind))
+      and (not is_unwanted or table_file.has_header(old_text, kind))
   }
 
   // Every row has been logged by then, so that no crash can leave a new width unexplained.
@@ -168,7 +169,7 @@ fn rewrite_table(folder: io.Folder, path: Str, board: Stackup, kind: Kind) -> Co
 fn read_leftover_table(folder: io.Folder, name: Str) -> List<u8>? {
   // It doesn't pass over a class table that it has read.
   claim every io.Folder.read(_, _, _) returned contents {
-    if succeeds and width_table.has_header(contents, :classes) { result == contents }
+    if succeeds and table_file.has_header(contents, :classes) { result == contents }
   }
 
   text = folder.read(name) catch e {
@@ -178,7 +179,7 @@ fn read_leftover_table(folder: io.Folder, name: Str) -> List<u8>? {
     fail e
   }
 
-  if width_table.has_header(text, :classes) { text } else { none }
+  if table_file.has_header(text, :classes) { text } else { none }
 }
 
 spec fn was_read(path: Str, bytes: [u8]) -> Bool {

@@ -8,7 +8,7 @@ with Fs, Disk, FileInfo, FileControl = FakeDisk.new(), Log = FakeLog.new()
 test "a first table has a row for each signal layer" {
   save(five_layers)
   expect widths().lines() == [
-    width_table.header(:widths),
+    table_row.header(:widths),
     "TOP,173,49.93,ok,50,35,,0,1,GND,100,4.2",
     "IN1,189,50.03,ok,50,18,GND,200,4.4,PWR,300,4.4",
     "BOTTOM,229,55,ok,55,35,PWR,150,4.1,,0,1",

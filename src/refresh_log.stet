@@ -6,7 +6,8 @@ import ./explanation
 import ./revision { Outcome }
 import ./stackup { Stackup, as_text }
 import ./stackup_file
-import ./width_table { Key, Table }
+import ./table_file { Table }
+import ./table_row { Key }
 
 pub fn mistake(invalid: stackup_file.Invalid) {
   logging.error("the stackup has a mistake, so its table wasn't updated", [

@@ -6,7 +6,7 @@ import ./solver { Solution }
 import ./stackup {
   Bounds, Layer, Micrometers, Ohms, Permittivity, Stackup, Thousandths, Width, one_meter,
 }
-import ./width_table { Entry, Inputs, Key, Kind, Row, status_fits_planes }
+import ./table_row { Entry, Inputs, Key, Kind, Row, status_fits_planes }
 
 part proofs/revision
 

@@ -1,7 +1,7 @@
 // Lists the runs that each table needs a row for. A run is one kind of trace, on one layer and in
 // one region.
 import ./stackup { Class, Layer, Micrometers, Ohms, Signal, Stackup }
-import ./width_table { Key, Kind, Route }
+import ./table_row { Key, Kind, Route }
 
 // `at` is the position of the run's layer.
 pub data Run {

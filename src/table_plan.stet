@@ -2,8 +2,9 @@
 import ./revision { Outcome, follows_rules }
 import ./runs
 import ./stackup { Stackup }
+import ./table_file { Table, is_written_as, lines_after_mark }
+import ./table_row { Kind }
 import ./text_lines { lines_of }
-import ./width_table { Kind, Table, is_written_as, lines_after_mark }
 
 pub data Plan { previous: Table, unreadable_lines: List<Int>, outcomes: List<Outcome>, text: Text }
 

@@ -3,7 +3,7 @@ import ./solver { Solution }
 import ./stackup { Micrometers, Permittivity, Stackup }
 import ./stackup_file
 import ./table_plan { Plan }
-import ./width_table { Kind }
+import ./table_row { Kind }
 
 type Sheet = (Micrometers, Permittivity)
 
@@ -40,7 +40,7 @@ test "a pair that's just off midway goes by its nearer plane" {
 }
 
 test "a midway pair's row from an earlier table is kept, though it would now be solved otherwise" {
-  earlier = "{width_table.header(:classes)}\nS,p,r,238,100,90.02,ok,90,18,A,508,4.4,B,508,2.2\n"
+  earlier = "{table_row.header(:classes)}\nS,p,r,238,100,90.02,ok,90,18,A,508,4.4,B,508,2.2\n"
   expect Plan(stripline((508, 4.4), (508, 2.2)), :classes, earlier).text == earlier
 }
 
@@ -62,7 +62,7 @@ fn board_of(layer_lines: [Text], signals: [Text]) -> Stackup {
     """)
 }
 
-fn solutions(board: Stackup, kind: Kind) -> Map<width_table.Key, Solution> {
+fn solutions(board: Stackup, kind: Kind) -> Map<table_row.Key, Solution> {
   outcomes = Plan(board, kind, []).outcomes
   Map.of(outcomes, outcome => (outcome.run.key, outcome.row.entry.solution))
 }

@@ -1,5 +1,5 @@
-const top = "TOP,172,50.04,ok,50,35,,0,1,GND,100,4.2"
-const inner = "IN1,,,no_reference,50,17.5,,300,4.2,,1100,4.4"
+pub const top = "TOP,172,50.04,ok,50,35,,0,1,GND,100,4.2"
+pub const inner = "IN1,,,no_reference,50,17.5,,300,4.2,,1100,4.4"
 
 test "a row is written with its inputs" {
   inputs = Inputs {
@@ -32,29 +32,6 @@ test "any numbers read back as they were written, if the status fits the planes"
   expect parse_entry(format_entry(entry)) == if fits { some(entry) } else { none }
 }
 
-test "a table is written back byte for byte, with its own spelling and line endings" {
-  text = each("", byte_order_mark)
-    + "{widths_header}{each("\n", "\r\n")}"
-    + "{top.replace("4.2", "4.200")}{each("\n", "\r\n")}"
-    + "{inner}{each("\n", "\r\n", "")}"
-  (table, unreadable) = Table.parse(text, :widths)
-  expect table.text() == text and unreadable.is_empty()
-}
-
-test "a last row that had no ending gets the header's, once another row follows it" {
-  ending = each("\n", "\r\n")
-  (table, _) = Table.parse("{widths_header}{ending}{top}", :widths)
-  added = Row.parse(inner, :widths) else panic("that's a row")
-  expect Table { ..table, rows: table.rows + [added] }.text()
-    == [widths_header, top, inner].join(ending)
-}
-
-test "a line that isn't a row is left out and reported" {
-  damaged = each("<<<<<<< HEAD", top.replace("172", "172.5"), top.replace("172", ""), "{top},")
-  (table, unreadable) = Table.parse("{widths_header}\n{damaged}\n\n{inner}\n", :widths)
-  expect table.text() == "{widths_header}\n{inner}\n" and unreadable == [2]
-}
-
 test "a row that's held at a limit has a width and an impedance" {
   line = "TOP,150,53.4,at_maximum,50,35,,0,1,GND,100,4.2"
   row = Row.parse(line, :widths) else panic("that's a row")
@@ -78,30 +55,16 @@ test "a line whose status contradicts its planes, or is unknown, isn't a row" {
   ) is none
 }
 
-test "an empty file is an empty table, and any other file is refused" {
-  expect Table.parse("", :widths).0.rows.is_empty()
-  expect Table.parse("net,width\nCLK,100\n", :widths) fails NotAWidthTable {}
-}
-
-const single = "TOP,ddr,cpu,235,,40,ok,40,35,,20,3.5,GND1,100,4.1"
-const pair = "TOP,usb,rf,,150.5,,no_reference,90,35,,20,3.5,,1400,4.3"
+pub const single = "TOP,ddr,cpu,235,,40,ok,40,35,,20,3.5,GND1,100,4.1"
+pub const pair = "TOP,usb,rf,,150.5,,no_reference,90,35,,20,3.5,,1400,4.3"
 
 test "a class's row has its class and region, and a gap if it's a pair, even with no width" {
-  (table, unreadable) = Table.parse("{classes_header}\n{single}\n{pair}\n", :classes)
-  expect unreadable.is_empty()
-  expect table.rows.map(row => Row.new(row.entry).line).join(" ") == "{single} {pair}"
-  expect table.rows[1].entry.key
-    == Key { layer: "TOP", route: Route { class: "usb", region: "rf" } }
-  expect table.rows[0].entry.inputs.gap is none and table.rows[1].entry.inputs.gap == 150.5
+  rows = [single, pair].filter_map(line => Row.parse(line, :classes))
+  expect rows.map(row => Row.new(row.entry).line).join(" ") == "{single} {pair}"
+  expect rows[1].entry.key == Key { layer: "TOP", route: Route { class: "usb", region: "rf" } }
+  expect rows[0].entry.inputs.gap is none and rows[1].entry.inputs.gap == 150.5
 }
 
 test "a line whose gap isn't a length isn't a row" {
   expect Row.parse(pair.replace("150.5", each("0", "-1", "x", " ", "1000001")), :classes) is none
-}
-
-test "neither table takes the other's header or rows" {
-  expect Table.parse(widths_header, :classes) fails NotAWidthTable {}
-  expect Table.parse(classes_header, :widths) fails NotAWidthTable {}
-  expect Table.parse("{classes_header}\n{top}\n{single}\n", :classes).1 == [2]
-  expect Table.parse("{widths_header}\n{top}\n{single}\n", :widths).1 == [3]
 }
