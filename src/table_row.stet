@@ -8,8 +8,11 @@ import ./text_lines { is_one_line, without_ending }
 
 pub type Kind = widths | classes
 
+// Both tables end with these.
 const shared_columns = "impedance_ohm,status,target_ohm,copper_um,"
   + "plane_above,spacing_above_um,er_above,plane_below,spacing_below_um,er_below"
+
+const shared_count = shared_columns.count(",") + 1
 
 const widths_header = "layer,width_um," + shared_columns
 const classes_header = "layer,class,region,width_um,gap_um," + shared_columns
@@ -147,31 +150,40 @@ fn parse_entry(line: Str) -> Entry? {
   claim if result is some(entry) { spells_entry(line.split(',').list(), entry) }
 
   cells = line.split(',').list()
-  match cells.size {
-    12 => parse_values(Key { layer: cells[0] }, cells[1], "", cells[2..])
-    15 => {
-      route = Route { class: cells[1], region: cells[2] }
-      parse_values(Key { layer: cells[0], route }, cells[3], cells[4], cells[5..])
-    }
+  shared = cells.last_items(shared_count)
+  match cells[..cells.size - shared.size] {
+    [layer, width] => parse_values(Key { layer }, width, "", shared)
+    [layer, class, region, width, gap] =>
+      parse_values(Key { layer, route: Route { class, region } }, width, gap, shared)
     else => none
   }
 }
 
-// `shared` is the cells of the columns that both tables end with.
 fn parse_values(take key: Key, width: Str, gap: Str, shared: [Str]) -> Entry? {
-  require shared.size == 10
+  [
+    ohms,
+    status,
+    target,
+    copper,
+    plane_above,
+    spacing_above,
+    er_above,
+    plane_below,
+    spacing_below,
+    er_below,
+  ] = shared else return none
 
   inputs = Inputs {
-    target: try Ohms.of(try Thousandths.read(shared[2])),
+    target: try Ohms.of(try Thousandths.read(target)),
     gap: if gap.is_empty() { none } else { try Micrometers.of(try Thousandths.read(gap)) },
-    copper: try Micrometers.of(try Thousandths.read(shared[3])),
-    above: try parse_side(shared[4], shared[5], shared[6]),
-    below: try parse_side(shared[7], shared[8], shared[9]),
+    copper: try Micrometers.of(try Thousandths.read(copper)),
+    above: try parse_side(plane_above, spacing_above, er_above),
+    below: try parse_side(plane_below, spacing_below, er_below),
   }
 
   // A line that contradicts itself would hide a missing plane, or report one that's there as
   // missing.
-  solution = try parse_solution(width, shared[0], shared[1])
+  solution = try parse_solution(width, ohms, status)
   has_plane = inputs.above.plane is not none or inputs.below.plane is not none
   if has_plane == (solution is :no_reference) { return none }
   Entry { key, inputs, solution }
