@@ -48,10 +48,10 @@ pub fn Layer.thickness(self) -> Micrometers {
 }
 
 // The fabricator's minimum may be a fraction, as 3.5 mil is 88.9 micrometers.
-pub fn Stackup.whole_minimum(self) -> Width {
-  claim (result - 1) * 1000 < @minimum_width.units <= result * 1000
+pub fn whole_minimum(minimum: Micrometers) -> Width {
+  claim (result - 1) * 1000 < minimum.units <= result * 1000
 
-  @minimum_width.units.ceil_div(1000)
+  minimum.units.ceil_div(1000)
 }
 
 // Whether every limit leaves room for a whole width that's no less than the minimum.
@@ -71,7 +71,7 @@ pub data Bounds { minimum: Width, limit: Width? }
 pub fn Stackup.bounds(self, at: Size) -> Bounds {
   require at < @layers.size
   proved require @has_room()
-  claim result.minimum == @whole_minimum()
+  claim result.minimum == whole_minimum(@minimum_width)
   claim if result.limit is some(width) { width >= result.minimum }
   claim if @layers[at] is :signal(signal) and signal.limit is some(limit) {
     result.limit is some(width) and width * 1000 <= limit.units < (width + 1) * 1000
@@ -79,7 +79,7 @@ pub fn Stackup.bounds(self, at: Size) -> Bounds {
     result.limit is none
   }
 
-  minimum = @whole_minimum()
+  minimum = whole_minimum(@minimum_width)
   if @layers[at] is :signal(signal) and signal.limit is some(limit) {
     return Bounds { minimum, limit: limit.units / 1000 }
   }

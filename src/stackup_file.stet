@@ -37,9 +37,7 @@ pub fn parse(source: [u8]) -> Stackup {
     }
   }
 
-  draft.finish() catch Mistake(mistake) {
-    fail Invalid { line: max(lines.size, 1), problem: mistake.problem }
-  }
+  draft.finish(max(lines.size, 1))
 }
 
 spec fn is_end_line(line: Str) -> Bool { line.cut('#').0.word_list() == ["end"] }
@@ -72,23 +70,37 @@ spec fn is_insulated(layers: [Layer]) -> Bool {
   }
 }
 
+// What's wrong with the line that's being read. `parse` adds its number, to make it an `Invalid`.
 data Mistake { problem: Text }
 
-data ClassLine { number: Int, class: Class }
+// A layer or a class remembers its line, since some of its mistakes only show once the file has
+// ended.
+data Numbered<T> { line: Int, value: T }
+
+spec fn values_of<T>(items: [Numbered<T>]) -> [T] { items.map(item => item.value) }
+
+// This moves the values, where `map` would copy them.
+fn without_numbers<T>(take items: List<Numbered<T>>) -> List<T> {
+  claim identical(result, values_of(old items))
+
+  var values = List<T>()
+  values.reserve(items.size)
+  for item in take items { values.push(take item.value) }
+  values
+}
 
 type Draft {
   minimum_width: Micrometers? = none,
   minimum_gap: Micrometers? = none,
   regions: Set<Text> = Set(),
   copper_names: Set<Text> = Set(),
-  layers: List<Layer> = [],
-  signal_lines: Map<Text, Int> = Map(),
-  class_lines: Map<Text, ClassLine> = Map(),
+  layers: List<Numbered<Layer>> = [],
+  classes: Map<Text, Numbered<Class>> = Map(),
   has_ended: Bool = false,
 }
-  claim has_distinct_names(@layers) and is_insulated(@layers)
+  claim has_distinct_names(values_of(@layers)) and is_insulated(values_of(@layers))
   claim every layer in @layers {
-    if name_of(layer) is some(name) { @copper_names.has(name) }
+    if name_of(layer.value) is some(name) { @copper_names.has(name) }
   }
 
 fn Draft.add_line(edit self, line: Str, number: Int) {
@@ -107,12 +119,10 @@ fn Draft.add_line(edit self, line: Str, number: Int) {
   match words {
     ["fabricator", ..] => @set_fabricator(words[1..])
     ["regions", _, ..] => for name in words[1..] { @regions.add(read_name(name)) }
-    ["signal", name, ..] => {
-      @add_copper(name, :signal(@read_signal(name, words[2..])))
-      @signal_lines[name] = number
-    }
-    ["plane", name, ..] => @add_copper(name, :plane(@read_plane(name, words[2..])))
-    ["dielectric", ..] => @layers.push(:dielectric(read_dielectric(words[1..])))
+    ["signal", name, ..] => @add_copper(name, :signal(@read_signal(name, words[2..])), number)
+    ["plane", name, ..] => @add_copper(name, :plane(@read_plane(name, words[2..])), number)
+    ["dielectric", ..] =>
+      @layers.push(Numbered { line: number, value: :dielectric(read_dielectric(words[1..])) })
     ["class", name, ..] => @add_class(@read_class(name, words[2..]), number)
     ["end"] => @has_ended = true
     else => fail Mistake {
@@ -136,9 +146,10 @@ fn last_name_kind(content: Str) -> Str? {
   }
 }
 
-fn Draft.finish(take self) -> Stackup {
+// A line that's missing is reported at `last_line`.
+fn Draft.finish(take self, last_line: Int) -> Stackup {
   claim if succeeds {
-    old @has_ended and result.layers == old @layers and result.has_room()
+    old @has_ended and result.layers == values_of(old @layers) and result.has_room()
   }
 
   claim if succeeds {
@@ -148,57 +159,64 @@ fn Draft.finish(take self) -> Stackup {
   }
 
   if not @has_ended {
-    fail Mistake { problem: "there's no `end` line, so the file may be cut short" }
+    fail Invalid { line: last_line, problem: "there's no `end` line, so the file may be cut short" }
   }
 
-  minimum_width = @minimum_width else fail Mistake { problem: "there's no `fabricator` line" }
+  minimum_width = @minimum_width
+    else fail Invalid { line: last_line, problem: "there's no `fabricator` line" }
 
-  // A class may come before its layers and the `fabricator` line, so it's only checked now.
+  // A class may come before its layers, and either may come before the `fabricator` line, so these
+  // are only checked now.
   signals = signal_names(@layers)
-  lines = @class_lines.values()
-  for line in lines {
-    check_class(line.class, signals, @minimum_gap) catch mistake {
-      fail Invalid { line: line.number, problem: mistake.problem }
-    }
-  }
-
-  board = Stackup { minimum_width, layers: @layers, classes: lines.map(line => line.class) }
-  check_limits(board, @signal_lines)
-  board
+  classes = @classes.values()
+  for class in classes { check_class(class, signals, @minimum_gap) }
+  check_limits(@layers, minimum_width)
+  Stackup { minimum_width, layers: without_numbers(@layers), classes: without_numbers(classes) }
 }
 
 // No width could be both within such a limit and wide enough to make.
-fn check_limits(board: Stackup, signal_lines: Map<Text, Int>) {
-  claim succeeds == board.has_room()
+fn check_limits(layers: [Numbered<Layer>], minimum_width: Micrometers) {
+  claim succeeds == Stackup { minimum_width, layers: values_of(layers) }.has_room()
 
-  minimum = board.whole_minimum()
-  for layer in board.layers {
-    if layer is :signal(signal) and signal.limit is some(limit) and limit.units < minimum * 1000 {
+  minimum = stackup.whole_minimum(minimum_width)
+  for layer in layers {
+    if layer.value is :signal(signal)
+        and signal.limit is some(limit)
+        and limit.units < minimum * 1000 {
       fail Invalid {
-        line: signal_lines.get(signal.name) else panic("every signal layer has a line"),
+        line: layer.line,
         problem: "max_width_um is below the narrowest width that can be made, which is {minimum}",
       }
     }
   }
 }
 
-fn signal_names(layers: [Layer]) -> Set<Text> {
-  claim every name in result { has_signal(layers, name) }
+fn signal_names(layers: [Numbered<Layer>]) -> Set<Text> {
+  claim every name in result { has_signal(values_of(layers), name) }
 
-  Set.of(layers.filter_map(layer => if layer is :signal(signal) { signal.name } else { none }))
+  Set.of(layers.filter_map(layer => if layer.value is :signal(signal) {
+    signal.name
+  } else {
+    none
+  }))
 }
 
-fn check_class(class: Class, signals: Set<Text>, minimum_gap: Micrometers?) {
+fn check_class(class: Numbered<Class>, signals: Set<Text>, minimum_gap: Micrometers?) {
   claim if succeeds {
-    every name in class.layers { signals.has(name) }
+    every name in class.value.layers { signals.has(name) }
   }
 
-  for name in class.layers {
-    if not signals.has(name) { fail Mistake { problem: "`{name}` isn't a signal layer" } }
+  for name in class.value.layers {
+    if not signals.has(name) {
+      fail Invalid { line: class.line, problem: "`{name}` isn't a signal layer" }
+    }
   }
 
-  if class.gap is some(gap) and minimum_gap is some(minimum) and gap < minimum {
-    fail Mistake { problem: "gap_um is below min_gap_um, which is {stackup.as_text(minimum)}" }
+  if class.value.gap is some(gap) and minimum_gap is some(minimum) and gap < minimum {
+    fail Invalid {
+      line: class.line,
+      problem: "gap_um is below min_gap_um, which is {stackup.as_text(minimum)}",
+    }
   }
 }
 
@@ -209,16 +227,16 @@ fn Draft.set_fabricator(edit self, words: [Str]) {
   @minimum_gap = fields.optional_length("min_gap_um")
 }
 
-fn Draft.add_copper(edit self, name: Str, take layer: Layer) {
+fn Draft.add_copper(edit self, name: Str, take layer: Layer, number: Int) {
   proved require name_of(layer) == name
 
   if @copper_names.has(name) { fail Mistake { problem: "two layers are named {name}" } }
-  if @layers.last() is some(previous) and previous is not :dielectric(_) {
+  if @layers.last() is some(previous) and previous.value is not :dielectric(_) {
     fail Mistake { problem: "{name} needs a dielectric between it and the copper above" }
   }
 
   @copper_names.add(name)
-  @layers.push(layer)
+  @layers.push(Numbered { line: number, value: layer })
 }
 
 fn Draft.read_signal(self, name: Str, words: [Str]) -> Signal {
@@ -244,8 +262,8 @@ fn Draft.read_plane(self, name: Str, words: [Str]) -> Plane {
 
 fn Draft.add_class(edit self, take class: Class, number: Int) {
   name = class.name
-  if @class_lines.has(name) { fail Mistake { problem: "two classes are named {name}" } }
-  @class_lines[name] = ClassLine { number, class }
+  if @classes.has(name) { fail Mistake { problem: "two classes are named {name}" } }
+  @classes[name] = Numbered { line: number, value: class }
 }
 
 fn Draft.read_class(self, name: Str, words: [Str]) -> Class {

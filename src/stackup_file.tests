@@ -11,7 +11,7 @@ const sample = """
 
 test "every kind of line is read" {
   board = parse(sample)
-  expect board.minimum_width == 88.9 and board.whole_minimum() == 89
+  expect board.minimum_width == 88.9 and stackup.whole_minimum(board.minimum_width) == 89
   expect board.layers == [
     Layer.signal(Signal { name: "TOP", region: "cpu", copper: 17.5, target: 50 }),
     Layer.dielectric(Dielectric { thickness: 100, er: 4.2 }),
