@@ -28,7 +28,7 @@ These are the ones that neither SPEC.md nor README.md gives.
 - It counts as a change to a row if its plane is renamed, it gains or loses a gap, or the cover changes on a side with no reference. An edit to the sheets doesn't count if it leaves the side's spacing and `er` the same, where an `er` that's halfway between two thousandths is rounded up.
 - When a limit is the cause, the log gives the present limit, rounded down, or says that there's none, and gives the old width if there was one.
 - A line of a table is dropped if it isn't a row, isn't UTF-8, or has a status that contradicts its own planes, so you can't type in a width where there's no plane. The log says so unless the line is blank.
-- A kept row keeps its own line ending, and a new one takes the header's. A byte-order mark stays. A last row with no ending only gets one when another row comes after it.
+- A last row with no line ending only gets one when another row comes after it.
 
 ### The tables' files
 - A table is only written if it differs. Changing or removing one, or another file that has its name, starts no refresh, so a table that's put back stays until its stackup's next save.

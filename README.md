@@ -1,36 +1,60 @@
 # Stackup Folder Watcher
-Watches a board project's folder on Linux. When you save a `NAME.stackup` anywhere in it, it finds the signal layers whose reference planes or dielectrics changed, solves new trace widths for just those, and rewrites their rows in `NAME.widths.csv`, beside the stackup. Planes that are split in a layer's region are passed over. If the stackup lists net classes, it does the same for each class and differential pair, in every region that it crosses, in `NAME.classes.csv`.
+This is a Linux program for people who design circuit boards. It works out how wide each trace has to be to meet its target impedance, and keeps those widths up to date as you revise the board's stackup, which is its list of copper and dielectric layers.
+
+You leave it running beside your design folder. When you save a `NAME.stackup` anywhere in that folder, it finds the signal layers whose reference planes or dielectrics have changed, and solves new widths for just those. A layer's reference planes are the nearest ones above and below it that aren't split under its region. The widths go in `NAME.widths.csv`, beside the stackup, and the log says why each one changed. If the stackup lists net classes or differential pairs, their widths go in `NAME.classes.csv`.
+
+It's proved that those planes are chosen correctly, and that every width is a whole number of micrometers, between the fabricator's minimum and any limit that you give its layer. It's also proved that a row is kept byte for byte while its inputs are unchanged and it still suits those bounds. The impedance formulas, reading the stackup's numbers and noticing saves are only tested. The widths are [estimates](#how-accurate-the-widths-are), so have the fabricator confirm any that matter. [The last sections](#whats-proved) say exactly what's proved and what isn't.
+
+## Trying it
+From the top of this project, build the program, and start it on a copy of the example:
 
     stet release -o out/stackup-watch
-    out/stackup-watch example
+    mkdir demo
+    cp example/board.stackup demo/
+    out/stackup-watch demo
 
-It runs until you press Ctrl-C. In another terminal, split a plane under the top layer:
+It logs the board's ten rows on standard error, writes them to two tables in `demo`, and then waits until you press Ctrl-C. The width table, `demo/board.widths.csv`, looks like this:
 
-    sed -i 's/^plane GND1/& split=rf/' example/board.stackup
+    layer,width_um,impedance_ohm,status,target_ohm,copper_um,plane_above,spacing_above_um,er_above,plane_below,spacing_below_um,er_below
+    TOP,153,50.03,ok,50,35,,20,3.5,GND1,100,4.1
+    IN1,248,49.97,ok,50,17.5,GND1,200,4.4,GND2,1017.5,4.338
+    BOTTOM,146,55.01,ok,55,35,GND2,100,4.1,,0,1
 
-The log, on standard error, names the cause for the layer and for each class in that region:
+In another terminal, in the same folder, split the plane under the top layer:
+
+    sed -i 's/^plane GND1/& split=rf/' demo/board.stackup
+
+That changes four rows, and the log names the cause for each:
 
     info: solved layer="TOP" width_um=1179 because="plane below changed from GND1 to PWR (passing over GND1, split in rf); spacing below to PWR changed from 100 to 635 um; er below to PWR changed from 4.1 to 4.247" file="board.stackup"
-    info: solved layer="TOP" class="ddr" region="rf" width_um=1699 because="plane below changed from GND1 to PWR …" file="board.stackup"
-    info: solved layer="TOP" class="usb" region="rf" width_um=394 because="plane below changed from GND1 to PWR …" file="board.stackup"
-    info: solved layer="IN1" class="ddr" region="rf" width_um=689 because="plane above changed from GND1 to none …" file="board.stackup"
+    info: solved layer="TOP" class="ddr" region="rf" width_um=1699 because="plane below changed from GND1 to PWR (passing over GND1, split in rf); spacing below to PWR changed from 100 to 635 um; er below to PWR changed from 4.1 to 4.247" file="board.stackup"
+    info: solved layer="TOP" class="usb" region="rf" width_um=394 because="plane below changed from GND1 to PWR (passing over GND1, split in rf); spacing below to PWR changed from 100 to 635 um; er below to PWR changed from 4.1 to 4.247" file="board.stackup"
+    info: solved layer="IN1" class="ddr" region="rf" width_um=689 because="plane above changed from GND1 to none (passing over GND1, split in rf); spacing above to the surface changed from 200 to 320 um; er above to the surface changed from 4.4 to 4.235" file="board.stackup"
     info: the table is up to date solved=4 kept=6 file="board.stackup"
 
 A trace of 1179 um won't fit between the pads, so say how much room the layer has:
 
-    sed -i 's/^signal TOP/& max_width_um=300/' example/board.stackup
+    sed -i 's/^signal TOP/& max_width_um=300/' demo/board.stackup
 
-Its three rows that were wider are held at 300 um, and each gets a warning at every save:
+The layer's three rows that were wider are now held at 300 um. They miss their targets, so each gets a warning at every save:
 
     info: solved layer="TOP" width_um=300 because="width limit is now 300 um, and the width was 1179 um" file="board.stackup"
     warn: the target needs a trace above the layer's width limit layer="TOP" impedance_ohm="92.68" file="board.stackup"
+    info: solved layer="TOP" class="ddr" region="rf" width_um=300 because="width limit is now 300 um, and the width was 1699 um" file="board.stackup"
+    warn: the target needs a trace above the layer's width limit layer="TOP" class="ddr" region="rf" impedance_ohm="92.68" file="board.stackup"
+    info: solved layer="TOP" class="usb" region="rf" width_um=300 because="width limit is now 300 um, and the width was 394 um" file="board.stackup"
+    warn: the target needs a trace above the layer's width limit layer="TOP" class="usb" region="rf" impedance_ohm="96.4" file="board.stackup"
+    info: the table is up to date solved=3 kept=7 file="board.stackup"
+
+## Using it on your own boards
+Write a stackup file for each board, as the next section describes, and run `out/stackup-watch FOLDER` on the folder that holds them. It brings every stackup's tables up to date when it starts, so edits that you made while it was stopped are handled like any others.
 
 A save is normally handled in about 0.1 s. Linux doesn't report every one, such as a save through another hard link, so the watcher also sweeps the whole folder every 15 s, and those tables are up to date within 20 s. A folder that it can't list is tried again in each sweep, and watched as usual once it can be.
 
 Each folder takes one inotify watch. If there are none left, the program exits with 1, and the limit to raise is `fs.inotify.max_user_watches`.
 
 ## The stackup file
-List the layers from the top of the board down, as [example/board.stackup](example/board.stackup) does. Lengths are in micrometers, numbers may have three decimal places, and `#` begins a comment. After a region's name, or a layer's in a class, it needs a space before it.
+List the layers from the top of the board down, as [example/board.stackup](example/board.stackup) does. Lengths are in micrometers, numbers may have three decimal places, and `#` begins a comment. Put a space before a comment that follows a region's name, or a layer's name in a class.
 
 | Line | Meaning |
 |-|-|
@@ -49,7 +73,7 @@ A layer's `max_width_um` is rounded down to a whole micrometer. It limits the la
 A mistake is logged with its line, and leaves both tables as they were. A class's mistakes include another class's name, an unknown region, a layer that isn't a signal layer, a list that's empty or repeats a name, and a gap below `min_gap_um`.
 
 ## The tables
-The width table has a row for each signal layer. Each row has a `width_um`, the `impedance_ohm` that this width gives, and a `status`. The other columns are what it was solved from, so edits that you make while the watcher is stopped are handled in the same way when it starts. "What's proved" says exactly when a row changes.
+The width table has a row for each signal layer. Each row has a `width_um`, the `impedance_ohm` that this width gives, and a `status`. The other columns are what it was solved from. A row whose status isn't `ok` gets a warning at every save.
 
 | Status | Meaning |
 |-|-|
@@ -67,17 +91,21 @@ The class table has a row for each layer, class and region: layers from the top 
     TOP,usb,rf,126,150,90,ok,90,35,,20,3.5,GND1,100,4.1
     IN1,ddr,cpu,383,,40.01,ok,40,17.5,GND1,200,4.4,GND2,1017.5,4.338
 
-Impedances come from Hammerstad and Jensen's microstrip formula and Wheeler's stripline formula, with fitted terms for covered and off-center traces, and for the coupling in a pair. They're estimates, which leave out etch taper, roughness and frequency.
+A row is solved again when something that it was solved from changes, or when it no longer suits the minimum or its layer's limit. Otherwise it stays as it is, even if you've edited its width by hand. To have a row solved again, delete it and save the stackup. [NOTES.md](NOTES.md) has the finer rules on names, rows and files.
 
 ## How accurate the widths are
-**A width can be about 5% off its target impedance with FR-4 alone, and about 10% with mixed materials.** Those are the worst seen, and not guarantees, so have the fabricator confirm a width that matters. They were measured with the field solver in test/, on boards drawn at random:
+Impedances come from Hammerstad and Jensen's microstrip formula and Wheeler's stripline formula, with fitted terms for covered and off-center traces, and for the coupling in a pair. They're estimates, which leave out etch taper, roughness and frequency. The figures below are the worst seen against the field solver in test/, and not guarantees.
+
+**For targets of 28 to 75 ohms, a single trace can be about 5% off its target with FR-4 alone, and about 10% with mixed materials.** It can be further off outside that range, or when its width is held. With FR-4 alone, the worst seen was 8.9% for `ok` rows of 90 to 150 ohms, and the `impedance_ohm` of a held row was up to 9.4% off at the minimum, and 7.3% at a limit.
+
+The figures for 28 to 75 ohms come from boards drawn at random:
 
 | Sheets | Boards | Within 2% | Worst |
 |-|-:|-:|-:|
 | FR-4 alone, `er` 3.9 to 4.6 | 479 | 92% | 5.2% |
 | Mixed materials, `er` 2.2 to 4.6 | 483 | 77% | 8.5% |
 
-Those boards have targets of 28 to 75 ohms, 18 to 70 um of copper, and up to three sheets of 75 to 710 um on a side. `slow/accuracy_survey.py out/stackup-watch` measures them again. A separate draw of 200 boards found one of mixed materials that was **9.7%** off.
+Those boards have 18 to 70 um of copper, and up to three sheets of 75 to 710 um on a side. `slow/accuracy_survey.py out/stackup-watch` measures them again. A separate draw of 200 boards found one of mixed materials that was **9.7%** off.
 
 The formulas take each side for one material, though the sheet beside the trace counts for most. For example, take a 75 ohm trace of 18 um copper, with sheets of 508 um (`er` 4.4) and 254 um (2.2) down to a plane, and 127 um (4.6), 127 um (3.48) and 75 um (4.4) up to one. The table gives 169 um and 75.05 ohms, where the field solver finds 70.8.
 
@@ -135,14 +163,19 @@ These hold for any board that the stackup's reader returns, and any old tables. 
 - A new row's text reads back as its values. If it didn't, the program would stop before saving.
 
 ## What's only tested
-- That the stackup's reader accepts a good file, and gets its names and numbers right, limits included. Also that it refuses a class's other mistakes, such as a repeated name or a narrow gap.
-- That a pair is never wider than a single trace of half its target, and never narrower for a wider gap. The formula is built that way, and is tried on boards of every magnitude.
-- That a well-formed line of the old table is taken for a row, and not dropped. Also which line ending a new row gets, and that a byte-order mark stays.
-- The formulas and the `impedance_ohm` column. The accuracy given above wasn't measured on rows that are held at a limit, and one of those was 7% off with FR-4 alone.
-- That impedance falls as a trace widens, which makes the nearer neighbor the best of all widths, and that a new minimum only rewrites a row to change its width.
-- The log's words, warnings and counts. src/model.tests compares them and both tables with a plain model, over random edits.
-- That no stackup makes the program panic.
-- That tables catch up within 20 s of a save that isn't reported, a closed folder's opening or a failed listing, and that the log is quiet while nothing changes. src/watcher.tests tries random saves, links, moves and modes, and a failure of each call at the start.
-- Finding stackups, naming their tables, which files are passed over when there are no classes, retries, noticing saves or a moved folder, two watchers at once, running out of watches, a kill, a full disk and a power cut.
+Tests try each of these, but nothing proves them.
+
+- The stackup's reader accepts a good file, and gets its names and numbers right, limits included. It refuses a class's other mistakes, such as a repeated name or a narrow gap.
+- A pair is never wider than a single trace of half its target, and never narrower for a wider gap. The formula is built that way, and is tried on boards of every magnitude.
+- A well-formed line of the old table is taken for a row, and not dropped. A new row gets the header's line ending, and a byte-order mark stays.
+- The formulas and the `impedance_ohm` column come near a field solver's answers, as described above.
+- Impedance falls as a trace widens, which makes the nearer neighbor the best of all widths. A new minimum only rewrites a row to change its width.
+- The log has the right words, warnings and counts. src/model.tests compares them and both tables with a plain model, over random edits.
+- No stackup makes the program panic.
+- Tables catch up within 20 s of a save that isn't reported, a closed folder's opening or a failed listing, and the log is quiet while nothing changes. src/watcher.tests tries random saves, links, moves and modes, and a failure of each call at the start.
+- The program finds stackups, names their tables, passes over the right files when there are no classes, retries what the disk refuses, and notices saves and a moved folder.
+- It exits if it runs out of watches. Two watchers at once, a kill, a full disk and a power cut all leave the tables whole.
 
 Nothing checks a kept row's width, impedance or status against the formulas, so a hand edit to those is believed, within the minimum and the layer's limit.
+
+To check all of this yourself, run `stet prove --thorough`, and then `stet test --thorough --scripts`.
